@@ -1,0 +1,114 @@
+// How the robot moves. It's all in whole numbers, so the same presses always give the same path.
+import ./floor { Floor, Square }
+
+pub const units_per_square = 1000
+
+// How far the robot rolls across and down in one tick. Each turn moves it on to the next of these,
+// which are all the same speed, so a bounce is never quite a mirror's and it doesn't wear a groove.
+const slants: List<(Int, Int)> = [
+  (46, 46), (52, 39), (56, 33), (60, 25), (58, 29), (54, 36), (49, 43),
+  (39, 52), (33, 56), (25, 60), (36, 54),
+]
+
+pub data Point { x: Int, y: Int }
+
+pub fn Point.square(self) -> Square {
+  Square { x: @x.floor_div(units_per_square), y: @y.floor_div(units_per_square) }
+}
+
+pub type Slant = Int where 0 <= it < slants.size
+pub data Heading { is_rightward: Bool, is_downward: Bool, slant: Slant = 0 }
+
+// How far one tick moves the robot.
+pub fn Heading.stride(self) -> (Int, Int) {
+  (across, down) = slants[@slant]
+  (if @is_rightward { across } else { -across }, if @is_downward { down } else { -down })
+}
+
+// What the robot did in a tick. It bumps off what's solid, shies away from a dark edge, and freezes
+// if it finds that it's on the dark already.
+pub type Move = rolled | bumped | shied | froze
+
+pub data Robot { at: Point, heading: Heading }
+
+pub fn Robot.new(square: Square, heading: Heading) -> Robot {
+  claim result.at.square() == square
+
+  half = units_per_square / 2
+  at = Point { x: square.x * units_per_square + half, y: square.y * units_per_square + half }
+  Robot { at, heading }
+}
+
+// Moves the robot by one tick.
+pub fn Robot.step(edit self, floor: Floor, is_covered: Bool) -> Move {
+  // It turns only at something solid or dark, and at the dark only while it can see.
+  claim (@heading != old @heading) == (result is :bumped | :shied)
+  claim if result == :bumped { (old self).is_facing_solid(floor) }
+  claim if result == :shied { not is_covered and (old self).is_facing_dark(floor) }
+  claim (result == :froze) == (not is_covered and floor.at(old @at.square()).is_dark())
+  claim (@at != old @at) == (result == :rolled)
+
+  // It never rolls onto the dark while it can see, and never into a wall or furniture.
+  claim if not is_covered and @at != old @at { floor.at(@at.square()) == :bare }
+  claim if @at != old @at { floor.fits_robot(@at.square()) }
+
+  if not is_covered and floor.at(@at.square()).is_dark() { return :froze }
+
+  // Going across first, and then up or down, tells a side edge from a top or a bottom one.
+  (across, down) = @heading.stride()
+  beside = Point { x: @at.x + across, y: @at.y }
+  if turn_at(floor, beside.square(), is_covered) is some(turn) {
+    @heading = Heading { ..@heading.wobbled(), is_rightward: not @heading.is_rightward }
+    return turn
+  }
+
+  // A wheel that clips the corner of a stairwell is enough to tip the robot in.
+  is_tipping = floor.at(beside.square()) == :stairs
+  ahead = if is_tipping { beside } else { Point { x: beside.x, y: beside.y + down } }
+  if turn_at(floor, ahead.square(), is_covered) is some(turn) {
+    @heading = Heading { ..@heading.wobbled(), is_downward: not @heading.is_downward }
+    return turn
+  }
+
+  @at = ahead
+  :rolled
+}
+
+// How the robot turns away from this square, or none if it rolls on.
+fn turn_at(floor: Floor, square: Square, is_covered: Bool) -> Move? {
+  if not floor.fits_robot(square) { return :bumped }
+  if floor.at(square).is_dark() and not is_covered { return :shied }
+  none
+}
+
+fn Heading.wobbled(self) -> Heading { Heading { ..self, slant: (@slant + 1) % slants.size } }
+
+spec fn Robot.is_facing_solid(self, floor: Floor) -> Bool {
+  any square in @squares_ahead() { not floor.fits_robot(square) }
+}
+
+spec fn Robot.is_facing_dark(self, floor: Floor) -> Bool {
+  any square in @squares_ahead() { floor.at(square) is :rug | :stairs }
+}
+
+fn Robot.squares_ahead(self) -> List<Square> {
+  (across, down) = @heading.stride()
+  x = @at.x + across
+  [Point { x, y: @at.y }.square(), Point { x, y: @at.y + down }.square()]
+}
+
+// A covered robot moves just as it would if the rugs were taken up, or laid somewhere else.
+pub proof fn rugs_make_no_difference_while_covered(robot: Robot, one: Floor, other: Floor) {
+  require every square: Square {
+    one.at(square) == other.at(square)
+      or (one.at(square) is :bare | :rug and other.at(square) is :bare | :rug)
+  }
+
+  claim after_blind_step(robot, one) == after_blind_step(robot, other)
+}
+
+fn after_blind_step(robot: Robot, floor: Floor) -> Robot {
+  var moved = robot
+  _ = moved.step(floor, true)
+  moved
+}
