@@ -1,5 +1,5 @@
 // Where the robot can get to from its dock, and so which floor it can be asked to clean.
-import ./floor { Floor, Square }
+import ./floor { Area, Floor, Square, columns, rows }
 
 // Whether the robot can have its middle here, and not be in a wall or down the stairs.
 pub fn can_stand(floor: Floor, middle: Square) -> Bool {
@@ -16,12 +16,10 @@ fn neighbors(square: Square) -> List<Square> {
   [Square { x: x - 1, y }, Square { x: x + 1, y }, Square { x, y: y - 1 }, Square { x, y: y + 1 }]
 }
 
-// Whether the robot has no way to roll out of these spots.
-pub spec fn is_closed(floor: Floor, spots: [Square]) -> Bool {
-  every spot in spots {
-    every next: Square {
-      if are_adjacent(spot, next) and can_stand(floor, next) { spots.has(next) }
-    }
+// Whether every step that the robot can take from here ends on one of these spots.
+pub spec fn leads_only_to(floor: Floor, from: Square, spots: [Square]) -> Bool {
+  every next: Square {
+    if are_adjacent(from, next) and can_stand(floor, next) { spots.has(next) }
   }
 }
 
@@ -35,11 +33,23 @@ pub fn spots_from(floor: Floor, dock: Square) -> List<Square> {
   }
 
   // None is missed.
-  claim is_closed(floor, result)
+  claim every spot in result { leads_only_to(floor, spot, result) }
 
   var spots: List<Square> = [dock], seen = Set.of([dock]), explored = 0
   while explored < spots.size {
-    for next in neighbors(spots[explored]) {
+    invariant every square: Square { seen.has(square) == spots.has(square) }
+    invariant every i in 0..explored { leads_only_to(floor, spots[i], spots) }
+
+    around = neighbors(spots[explored])
+    spec known = spots
+    for tried, next in around {
+      invariant every square: Square { seen.has(square) == spots.has(square) }
+      invariant spots.size >= known.size and every i in 0..known.size { spots[i] == known[i] }
+      invariant every square in known { seen.has(square) }
+      invariant every i in 0..tried {
+        if can_stand(floor, around[i]) { seen.has(around[i]) }
+      }
+
       if seen.has(next) or not can_stand(floor, next) { continue }
       seen.add(next)
       spots.push(next)
@@ -58,12 +68,14 @@ pub fn brushed_from(floor: Floor, spots: [Square]) -> Set<Square> {
       == (floor.at(square) is :bare | :rug and any spot in spots { spot.footprint().has(square) })
   }
 
-  var brushed = Set<Square>()
-  for spot in spots {
-    for square in spot.footprint().squares() {
-      if floor.at(square) is :bare | :rug { brushed.add(square) }
-    }
-  }
+  reached = Set.of(spots)
+  Set.of(Area(0, 0, columns, rows).squares().filter(square => {
+    floor.at(square) is :bare | :rug and is_beside_any(square, reached)
+  }))
+}
 
-  brushed
+fn is_beside_any(square: Square, spots: Set<Square>) -> Bool {
+  claim result == any spot in spots { spot.footprint().has(square) }
+
+  square.footprint().squares().any(spot => spots.has(spot))
 }

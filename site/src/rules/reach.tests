@@ -1,4 +1,4 @@
-import ./floor { Area, Ground }
+import ./floor { Ground }
 
 // A room of 12 by 6 squares, with something laid in it.
 fn room_with(area: Area, ground: Ground) -> Floor {
