@@ -104,11 +104,11 @@ pub proof fn rugs_make_no_difference_while_covered(robot: Robot, one: Floor, oth
       or (one.at(square) is :bare | :rug and other.at(square) is :bare | :rug)
   }
 
-  claim after_blind_step(robot, one) == after_blind_step(robot, other)
+  claim robot.after_step(one, true) == robot.after_step(other, true)
 }
 
-fn after_blind_step(robot: Robot, floor: Floor) -> Robot {
-  var moved = robot
-  _ = moved.step(floor, true)
+pub fn Robot.after_step(self, floor: Floor, is_covered: Bool) -> Robot {
+  var moved = self
+  _ = moved.step(floor, is_covered)
   moved
 }
