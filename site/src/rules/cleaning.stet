@@ -33,7 +33,12 @@ pub fn Cleaning.sweep(edit self, middle: Square) {
   // Going over old ground earns nothing.
   claim if (old self).is_clean_around(middle) { @cleaned.size == old @cleaned.size }
 
-  for square in middle.footprint().squares() {
+  brushed = middle.footprint().squares()
+  for done, square in brushed {
+    invariant every i in 0..done {
+      if @target.has(brushed[i]) { @cleaned.has(brushed[i]) }
+    }
+
     if @is_dusty(square) { @cleaned.add(square) }
   }
 }
