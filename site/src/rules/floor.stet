@@ -15,6 +15,8 @@ pub fn Area.new(left: Int, top: Int, width: Int, height: Int) -> Area {
 pub fn Area.width(self) -> Int { @right - @left }
 pub fn Area.height(self) -> Int { @bottom - @top }
 
+pub fn Area.is_wide(self) -> Bool { @width() >= @height() }
+
 pub fn Area.has(self, square: Square) -> Bool {
   @left <= square.x < @right and @top <= square.y < @bottom
 }
@@ -30,6 +32,15 @@ pub fn Area.grown(self, margin: Int) -> Area {
 
 pub fn Area.overlaps(self, other: Area) -> Bool {
   @left < other.right and other.left < @right and @top < other.bottom and other.top < @bottom
+}
+
+pub fn Area.shared_with(self, other: Area) -> Area {
+  Area {
+    left: max(@left, other.left),
+    top: max(@top, other.top),
+    right: min(@right, other.right),
+    bottom: min(@bottom, other.bottom),
+  }
 }
 
 pub fn Area.squares(self) -> List<Square> {
