@@ -1,0 +1,14 @@
+// How a finished run is rated.
+import ./run { Run }
+
+// The percent of the floor that earns each star. generator/balance.tests tries them in play.
+pub const goals: List<Int> = [45, 60, 75]
+
+pub fn for_percent(percent: Int) -> Int { goals.count(goal => percent >= goal) }
+
+// The percent that a run goes on record with. One that's unfinished, or that fell, has none.
+pub fn score(run: Run) -> Int? {
+  if run.ending() is some(:drained | :spotless) { run.cleaning.share().percent() } else { none }
+}
+
+expect [0, 44, 45, 59, 60, 74, 75, 100].map(for_percent) == [0, 0, 1, 1, 2, 2, 3, 3]
