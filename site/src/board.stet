@@ -1,0 +1,54 @@
+// The canvas, which is fitted to its box and redrawn in every frame.
+import browser
+import ./game
+import ./picture/scenery { Scenery }
+import ./picture/shapes { Pen }
+import ./rules/floor { columns, rows }
+
+pub view Board() {
+  <canvas
+    key={game.number}
+    role="img"
+    aria-label="The apartment, from above"
+    on.mount={await animate(element)}
+  ></canvas>
+}
+
+// On a tall screen the apartment is turned on its side, so that it can be larger.
+data Fit { scale: Int, is_turned: Bool }
+
+fn animate(canvas: HTMLCanvasElement) {
+  pen = canvas.get_context("2d") else return
+  loop {
+    fit = measure(canvas)
+    resize(canvas, pen, fit)
+    scenery = Scenery(game.apartment, fit.scale)
+    while measure(canvas) == fit {
+      draw(pen, scenery)
+      _ = await Window.next_frame()
+    }
+  }
+}
+
+// A square is a whole number of pixels across, which leaves no seams between squares.
+fn measure(canvas: HTMLCanvasElement) -> Fit {
+  (width, height) = (canvas.client_width, canvas.client_height)
+  pixels = F64(max(width, height)) * window.device_pixel_ratio
+  Fit { scale: (pixels / F64(columns)).ceil().to_int_clamped(4, 48), is_turned: height > width }
+}
+
+fn resize(canvas: HTMLCanvasElement, pen: Pen, fit: Fit) {
+  Fit { scale, is_turned } = fit
+  canvas.width = scale * (if is_turned { rows } else { columns })
+  canvas.height = scale * (if is_turned { columns } else { rows })
+  if is_turned {
+    pen.transform(0, scale, -scale, 0, rows * scale, 0)
+  } else {
+    pen.scale(scale, scale)
+  }
+}
+
+fn draw(pen: Pen, scenery: Scenery) {
+  pen.draw_image(scenery.floors, 0, 0, columns, rows)
+  pen.draw_image(scenery.fixtures, 0, 0, columns, rows)
+}

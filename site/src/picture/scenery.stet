@@ -1,0 +1,54 @@
+// The parts of the picture that never move. They're painted once, in two layers, and the dust goes
+// between them.
+import browser
+import ../generator/apartment { Apartment }
+import ../rules/floor { columns, rows }
+import ./dark
+import ./flooring
+import ./shapes { Pen, fill_area }
+
+pub data Scenery { floors: HTMLCanvasElement, fixtures: HTMLCanvasElement }
+
+// `scale` is how many pixels there are across a square.
+pub fn Scenery.new(apartment: Apartment, scale: Int) -> Scenery {
+  floors = layer(scale, pen => {
+    for room in apartment.rooms { flooring.draw(pen, room) }
+  })
+
+  fixtures = layer(scale, pen => {
+    draw_walls(pen, apartment, scale)
+    for rug in apartment.rugs { dark.draw_rug(pen, rug) }
+    for stairwell in apartment.stairwells { dark.draw_stairwell(pen, stairwell) }
+    for piece in apartment.furniture { fill_area(pen, "#8a5a3c", piece.area) }
+  })
+
+  Scenery { floors, fixtures }
+}
+
+fn layer(scale: Int, paint: fn(Pen)) -> HTMLCanvasElement {
+  canvas = document.create_element("canvas")
+  canvas.width = columns * scale
+  canvas.height = rows * scale
+  if canvas.get_context("2d") is some(pen) {
+    pen.scale(scale, scale)
+    paint(pen)
+  }
+
+  canvas
+}
+
+// The walls are one slab, with the rooms and the doors cut out of it.
+fn draw_walls(pen: Pen, apartment: Apartment, scale: Int) {
+  pen.save()
+  pen.begin_path()
+  pen.rect(0, 0, columns, rows)
+  for hole in apartment.rooms.map(room => room.area) + apartment.doors {
+    pen.rect(hole.left, hole.top, hole.width(), hole.height())
+  }
+
+  pen.shadow_color = "rgb(40 25 60 / 0.5)"
+  pen.shadow_blur = 0.6 * F64(scale)
+  pen.fill_style = "#5d5483"
+  pen.fill(:evenodd)
+  pen.restore()
+}
