@@ -19,3 +19,11 @@ test "every rug and stairwell is drawn where it lies, in the same black" {
     expect color_at(tab, x + across, y + down) == black
   }
 }
+
+test "the bed is drawn over the squares that it blocks" {
+  tab = open_tab("/")
+  wait(100ms)
+  bed = Apartment(1).furniture.first_where(piece => piece.kind == :bed) else panic("it has no bed")
+  (x, y) = middle_of(bed.area)
+  expect color_at(tab, x, y) == TestColor { r: 242, g: 181, b: 60, a: 255 }
+}

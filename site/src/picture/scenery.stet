@@ -5,7 +5,8 @@ import ../generator/apartment { Apartment }
 import ../rules/floor { columns, rows }
 import ./dark
 import ./flooring
-import ./shapes { Pen, fill_area }
+import ./furnishings
+import ./shapes { Pen }
 
 pub data Scenery { floors: HTMLCanvasElement, fixtures: HTMLCanvasElement }
 
@@ -19,7 +20,7 @@ pub fn Scenery.new(apartment: Apartment, scale: Int) -> Scenery {
     draw_walls(pen, apartment, scale)
     for rug in apartment.rugs { dark.draw_rug(pen, rug) }
     for stairwell in apartment.stairwells { dark.draw_stairwell(pen, stairwell) }
-    for piece in apartment.furniture { fill_area(pen, "#8a5a3c", piece.area) }
+    for piece in apartment.furniture { furnishings.draw(pen, piece, scale) }
   })
 
   Scenery { floors, fixtures }

@@ -18,14 +18,17 @@ pub fn box(pen: Pen, color: Str, x: F64, y: F64, width: F64, height: F64, radius
 }
 
 pub fn disc(pen: Pen, color: Str, x: F64, y: F64, radius: F64) {
-  oval(pen, color, x, y, radius, radius)
-}
-
-pub fn oval(pen: Pen, color: Str, x: F64, y: F64, across: F64, down: F64, angle: F64 = 0.0) {
   pen.fill_style = color
   pen.begin_path()
-  pen.ellipse(x, y, across, down, angle, 0, tau)
+  pen.arc(x, y, radius, 0, tau)
   pen.fill()
+}
+
+pub fn oval(pen: Pen, color: Str, x: F64, y: F64, across: F64, down: F64) {
+  placed(pen, (x, y), 0.0, () => {
+    pen.scale(across, down)
+    disc(pen, color, 0.0, 0.0, 1.0)
+  })
 }
 
 pub fn line(pen: Pen, color: Str, width: F64, points: [(F64, F64)]) {
