@@ -57,3 +57,54 @@ h1 em {
   border-radius: 14px;
   box-shadow: 0 10px 30px -10px rgb(50 43 77 / 0.55);
 }
+
+.hold-area {
+  cursor: pointer;
+  touch-action: none;
+  user-select: none;
+  -webkit-user-select: none;
+  -webkit-tap-highlight-color: transparent;
+}
+
+aside {
+  display: flex;
+  flex-direction: column;
+  gap: 0.75rem;
+}
+
+.prompt {
+  display: grid;
+  gap: 0.4rem;
+  margin-top: auto;
+}
+
+.prompt p {
+  font-size: 0.85rem;
+  text-align: center;
+}
+
+.prompt .urgent {
+  color: var(--coral);
+}
+
+.blindfold {
+  display: flex;
+  align-items: center;
+  justify-content: center;
+  gap: 0.6rem;
+  width: 100%;
+  height: 4rem;
+  margin-bottom: 5px;
+  border-radius: 1rem;
+  background: var(--coral);
+  box-shadow: 0 5px 0 #8f2620;
+  color: white;
+  font-size: 1.15rem;
+  font-weight: 700;
+}
+
+.blindfold[aria-pressed="true"] {
+  translate: 0 5px;
+  background: #a92f28;
+  box-shadow: none;
+}

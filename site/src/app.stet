@@ -1,11 +1,32 @@
 // Eyes Shut, Little Vacuum: a game that's played with one button.
 import ./board { Board }
+import ./controls { BlindfoldButton, HoldArea }
+import ./game
 
 view Page() {
-  <main class="game light">
+  <main
+    class="game light"
+    on.keydown={if event.key == " " { controls.hold_key(event) }}
+    on.keyup={controls.release_key(event)}
+  >
     <header>
       <h1>"Eyes Shut, " <em>"Little Vacuum"</em></h1>
     </header>
-    <div class="stage"><Board/></div>
+    <div class="stage"><HoldArea><Board/></HoldArea></div>
+    <aside>
+      <div class="prompt">
+        <p role="status" class.urgent={game.is_frozen}>{@hint}</p>
+        <BlindfoldButton/>
+      </div>
+    </aside>
   </main>
+}
+
+live hint = match game.phase {
+  :ready => "Press Space, or tap the apartment, to start."
+  :paused => "Paused. Press Space or tap to go on."
+  :rolling if game.is_frozen => "Frozen with fright! Hold to get it off the rug."
+  :rolling if game.is_covered => "Eyes shut. It will roll onto anything."
+  :rolling => "Eyes open. It turns back at anything dark."
+  :over => ""
 }

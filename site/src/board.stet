@@ -1,6 +1,7 @@
 // The canvas, which is fitted to its box and redrawn in every frame.
 import browser
 import ./game
+import ./picture/scene { Scene }
 import ./picture/scenery { Scenery }
 import ./picture/shapes { Pen }
 import ./rules/floor { columns, rows }
@@ -19,13 +20,16 @@ data Fit { scale: Int, is_turned: Bool }
 
 fn animate(canvas: HTMLCanvasElement) {
   pen = canvas.get_context("2d") else return
+  var scene = Scene(game.run), last_frame = await Window.next_frame()
   loop {
     fit = measure(canvas)
     resize(canvas, pen, fit)
     scenery = Scenery(game.apartment, fit.scale)
     while measure(canvas) == fit {
-      draw(pen, scenery)
-      _ = await Window.next_frame()
+      scene.draw(pen, scenery, game.run, game.is_covered, game.ticks_due)
+      now = await Window.next_frame()
+      scene.follow(game.run, (now - last_frame) / 1000.0)
+      last_frame = now
     }
   }
 }
@@ -46,9 +50,4 @@ fn resize(canvas: HTMLCanvasElement, pen: Pen, fit: Fit) {
   } else {
     pen.scale(scale, scale)
   }
-}
-
-fn draw(pen: Pen, scenery: Scenery) {
-  pen.draw_image(scenery.floors, 0, 0, columns, rows)
-  pen.draw_image(scenery.fixtures, 0, 0, columns, rows)
 }

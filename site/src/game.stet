@@ -1,5 +1,63 @@
 // The state of the game, and everything that the player can do to it.
 import ./generator/apartment { Apartment, Number }
+import ./rules/run as rules { ticks_per_second }
+
+pub type Phase = ready | rolling | paused | over
+
+// Several things can hold the one button down at once, and it's up when they've all let go.
+pub type Holder = key(Text) | pointer(Int)
 
 pub var number: Number = 1
 pub var apartment = Apartment(@number)
+pub var run = @apartment.start_run()
+pub var phase = Phase.ready
+
+// The part of a tick that has passed, and is still to be played.
+pub var ticks_due = 0.0
+var holders = Set<Holder>()
+
+pub live is_covered = not @holders.is_empty() and @phase == :rolling
+pub live is_frozen = @phase == :rolling and not @is_covered and @run.is_on_rug()
+
+// A press also starts the run, or takes it up again after a pause.
+pub fn press(take holder: Holder) {
+  if @phase == :over { return }
+  @holders.add(holder)
+  @phase = :rolling
+}
+
+// Returns whether this was holding the button.
+pub fn release(holder: Holder) -> Bool { @holders.swap_remove(holder) }
+
+pub fn pause() {
+  @holders = Set()
+  if @phase == :rolling { @phase = :paused }
+}
+
+// A key that's let go in another window is never reported, which would leave the robot blind.
+task pause_when_away {
+  loop {
+    await Window.wait_for(["blur", "visibilitychange"])
+    pause()
+  }
+}
+
+// After a longer gap than this between frames, the robot doesn't leap ahead unseen.
+const longest_frame_ms = 100.0
+
+task roll {
+  run while @phase == :rolling
+
+  var last_frame = await Window.next_frame()
+  while @run.ending() is none {
+    now = await Window.next_frame()
+    @ticks_due += min(now - last_frame, longest_frame_ms) * F64(ticks_per_second) / 1000.0
+    last_frame = now
+    while @ticks_due >= 1.0 {
+      @ticks_due -= 1.0
+      _ = @run.tick(@is_covered)
+    }
+  }
+
+  @phase = :over
+}

@@ -2,6 +2,7 @@
 import browser
 import math { tau }
 import ../rules/floor { Area, Square }
+import ../rules/robot { Point, units_per_square }
 
 pub type Pen = CanvasRenderingContext2D
 
@@ -48,6 +49,10 @@ pub fn placed(pen: Pen, at: (F64, F64), angle: F64, draw: fn()) {
   pen.rotate(angle)
   draw()
   pen.restore()
+}
+
+pub fn in_squares(point: Point) -> (F64, F64) {
+  (F64(point.x) / F64(units_per_square), F64(point.y) / F64(units_per_square))
 }
 
 pub fn middle_of(area: Area) -> (F64, F64) {

@@ -37,6 +37,8 @@ pub fn Run.ending(self) -> Ending? {
   none
 }
 
+pub fn Run.is_on_rug(self) -> Bool { @floor.at(@robot.at.square()) == :rug }
+
 pub fn Run.seconds_left(self) -> Int { @battery.ceil_div(ticks_per_second) }
 
 // Plays one tick. Gives none, and changes nothing, once the run has ended.

@@ -1,0 +1,50 @@
+// Puts one frame of the picture together.
+import browser
+import math { tau }
+import ../rules/floor { columns, rows }
+import ../rules/robot { Heading }
+import ../rules/run { Run, ticks_per_second }
+import ./scenery { Scenery }
+import ./shapes { Pen, in_squares, placed }
+import ./vacuum { Face }
+
+// What the picture carries from one frame to the next, so that it moves smoothly.
+pub type Scene { angle: F64 }
+
+pub fn Scene.new(run: Run) -> Scene { Scene { angle: angle_of(run.robot.heading) } }
+
+fn angle_of(heading: Heading) -> F64 {
+  (across, down) = heading.stride()
+  F64(down).atan2(F64(across))
+}
+
+// The robot turns at once, but its picture takes a moment to swing round the shorter way.
+pub fn Scene.follow(edit self, run: Run, seconds: F64) {
+  turn = angle_of(run.robot.heading) - @angle
+  @angle += (turn - tau * (turn / tau).round()) * min(1.0, 18.0 * seconds)
+}
+
+pub fn Scene.draw(self, pen: Pen, scenery: Scenery, run: Run, is_covered: Bool, ticks_due: F64) {
+  pen.draw_image(scenery.floors, 0, 0, columns, rows)
+  pen.draw_image(scenery.fixtures, 0, 0, columns, rows)
+  placed(pen, between_ticks(run, is_covered, ticks_due), @angle, () => {
+    vacuum.draw(pen, face_for(run, is_covered), F64(run.battery) / F64(ticks_per_second))
+  })
+}
+
+// Frames don't line up with ticks, so the robot is drawn part of the way to its next place.
+fn between_ticks(run: Run, is_covered: Bool, part: F64) -> (F64, F64) {
+  (x, y) = in_squares(run.robot.at)
+  if run.ending() is not none { return (x, y) }
+  (next_x, next_y) = in_squares(run.robot.after_step(run.floor, is_covered).at)
+  (x + (next_x - x) * part, y + (next_y - y) * part)
+}
+
+fn face_for(run: Run, is_covered: Bool) -> Face {
+  match run.ending() {
+    some(:fell) => :terrified
+    some(_) => :asleep
+    none if is_covered => :blindfolded
+    none => if run.is_on_rug() { :terrified } else { :watchful }
+  }
+}
