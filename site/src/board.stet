@@ -24,7 +24,7 @@ fn animate(canvas: HTMLCanvasElement) {
   loop {
     fit = measure(canvas)
     resize(canvas, pen, fit)
-    scenery = Scenery(game.apartment, fit.scale)
+    scenery = Scenery(game.apartment, game.run, fit.scale)
     while measure(canvas) == fit {
       scene.draw(pen, scenery, game.run, game.is_covered, game.ticks_due)
       now = await Window.next_frame()

@@ -1,7 +1,8 @@
 import test_tabs { TestColor, open_tab, wait }
 import ./generator/apartment { Apartment }
-import ./helpers { color_at }
+import ./helpers { color_at, left_alone }
 import ./picture/shapes { middle_of }
+import ./rules/floor { Square }
 
 with test_tabs
 
@@ -26,4 +27,35 @@ test "the bed is drawn over the squares that it blocks" {
   bed = Apartment(1).furniture.first_where(piece => piece.kind == :bed) else panic("it has no bed")
   (x, y) = middle_of(bed.area)
   expect color_at(tab, x, y) == TestColor { r: 242, g: 181, b: 60, a: 255 }
+}
+
+test "the floor is bright where the robot has been, gray where it hasn't, and hatched if sealed" {
+  tab = open_tab("/")
+  tab.press("space")
+  wait(3s)
+  (before, after) = (left_alone(1, 280), left_alone(1, 300))
+  var seen = Set<Text>()
+  for i, square in Apartment(1).rooms[0].area.squares() {
+    if i % 5 != 0 or after.floor.at(square) != :bare { continue }
+    if is_near(square, after.robot.at.square()) or is_near(square, Apartment(1).dock) { continue }
+    expected = if before.cleaning.cleaned.has(square) {
+      "wood"
+    } else if after.cleaning.is_dusty(square) {
+      "dust"
+    } else {
+      "hatching"
+    }
+
+    expect surface(color_at(tab, F64(square.x) + 0.96, F64(square.y) + 0.06)) == expected
+    seen.add(expected)
+  }
+
+  expect seen.size == 3
+}
+
+fn is_near(a: Square, b: Square) -> Bool { a.footprint().grown(2).has(b) }
+
+// Clean wood is orange, dust is a warm gray, and the hatching is blue.
+fn surface(color: TestColor) -> Str {
+  if color.r > color.b + 80 { "wood" } else if color.r > color.b { "dust" } else { "hatching" }
 }

@@ -4,6 +4,7 @@ import math { tau }
 import ../rules/floor { columns, rows }
 import ../rules/robot { Heading }
 import ../rules/run { Run, ticks_per_second }
+import ./dust
 import ./scenery { Scenery }
 import ./shapes { Pen, in_squares, placed }
 import ./vacuum { Face }
@@ -26,7 +27,9 @@ pub fn Scene.follow(edit self, run: Run, seconds: F64) {
 
 pub fn Scene.draw(self, pen: Pen, scenery: Scenery, run: Run, is_covered: Bool, ticks_due: F64) {
   pen.draw_image(scenery.floors, 0, 0, columns, rows)
+  dust.draw_film(pen, run.cleaning)
   pen.draw_image(scenery.fixtures, 0, 0, columns, rows)
+  dust.draw_crumbs(pen, run.cleaning)
   placed(pen, between_ticks(run, is_covered, ticks_due), @angle, () => {
     vacuum.draw(pen, face_for(run, is_covered), F64(run.battery) / F64(ticks_per_second))
   })

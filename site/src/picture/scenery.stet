@@ -2,18 +2,22 @@
 // between them.
 import browser
 import ../generator/apartment { Apartment }
-import ../rules/floor { columns, rows }
+import ../rules/floor { Square, columns, rows }
+import ../rules/run { Run }
 import ./dark
+import ./dust
 import ./flooring
 import ./furnishings
-import ./shapes { Pen }
+import ./shapes { Pen, disc, line, middle_of, placed }
 
 pub data Scenery { floors: HTMLCanvasElement, fixtures: HTMLCanvasElement }
 
 // `scale` is how many pixels there are across a square.
-pub fn Scenery.new(apartment: Apartment, scale: Int) -> Scenery {
+pub fn Scenery.new(apartment: Apartment, run: Run, scale: Int) -> Scenery {
   floors = layer(scale, pen => {
     for room in apartment.rooms { flooring.draw(pen, room) }
+    dust.hatch_sealed_floor(pen, run)
+    draw_dock(pen, apartment.dock)
   })
 
   fixtures = layer(scale, pen => {
@@ -52,4 +56,12 @@ fn draw_walls(pen: Pen, apartment: Apartment, scale: Int) {
   pen.fill_style = "#5d5483"
   pen.fill(:evenodd)
   pen.restore()
+}
+
+// The dock is a flat pad, which the robot can roll over.
+fn draw_dock(pen: Pen, dock: Square) {
+  placed(pen, middle_of(dock.footprint()), 0.0, () => {
+    disc(pen, "#fffaf0", 0.0, 0.0, 0.95)
+    line(pen, "#2fc48d", 0.18, [(0.15, -0.55), (-0.25, 0.05), (0.25, -0.05), (-0.15, 0.55)])
+  })
 }
