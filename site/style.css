@@ -108,3 +108,105 @@ aside {
   background: #a92f28;
   box-shadow: none;
 }
+
+.panel {
+  padding: 0.75rem 1rem;
+  border: 1px solid #eadfca;
+  border-radius: 14px;
+  background: #fffdf8;
+}
+
+.bar {
+  display: flex;
+  flex: 1;
+  height: 0.6rem;
+  overflow: hidden;
+  border-radius: 1rem;
+  background: #e7e1d8;
+}
+
+.bar > span {
+  background: var(--bar, #5d5483);
+}
+
+.battery,
+.share {
+  display: flex;
+  align-items: center;
+  gap: 0.4rem;
+  font-size: 0.875rem;
+}
+
+.battery b,
+.share b {
+  width: 2.4rem;
+  font-variant-numeric: tabular-nums;
+  text-align: right;
+}
+
+.battery { --bar: #2fb583 }
+.battery.low { --bar: var(--coral); color: var(--coral) }
+
+/* Each room's bar is the color of its floor. */
+[data-room="living_room"] { --bar: #eeab55 }
+[data-room="bedroom"] { --bar: #cf93d6 }
+[data-room="kitchen"] { --bar: #62c295 }
+[data-room="study"] { --bar: #ee8058 }
+[data-room="bathroom"] { --bar: #63b8ea }
+
+.total p {
+  display: flex;
+  align-items: baseline;
+  justify-content: space-between;
+  font-size: 0.875rem;
+  font-variant-numeric: tabular-nums;
+}
+
+.total strong {
+  font-size: 2.2rem;
+  line-height: 1.2;
+}
+
+.goals {
+  position: relative;
+  height: 2.4rem;
+}
+
+.goals small {
+  position: absolute;
+  top: -0.35rem;
+  display: grid;
+  justify-items: center;
+  translate: -50%;
+  font-size: 0.7rem;
+}
+
+.goals svg {
+  width: 1.2rem;
+  height: 1.2rem;
+  fill: white;
+}
+
+.reached svg {
+  fill: #ffcf40;
+  stroke: var(--gold);
+}
+
+.rooms {
+  padding: 0.25rem 0.5rem;
+}
+
+.panel.rooms :is(div, table, th, td) {
+  border: 0;
+  background: none;
+  box-shadow: none;
+}
+
+.panel.rooms :is(th, td) {
+  height: 1.65rem;
+  padding: 0 0.5rem;
+}
+
+.share {
+  min-width: 8.5rem;
+}

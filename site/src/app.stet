@@ -2,6 +2,7 @@
 import ./board { Board }
 import ./controls { BlindfoldButton, HoldArea }
 import ./game
+import ./report
 
 view Page() {
   <main
@@ -14,6 +15,8 @@ view Page() {
     </header>
     <div class="stage"><HoldArea><Board/></HoldArea></div>
     <aside>
+      <div class="panel gauges"><report.Total/><report.Battery/></div>
+      <report.Rooms/>
       <div class="prompt">
         <p role="status" class.urgent={game.is_frozen}>{@hint}</p>
         <BlindfoldButton/>

@@ -1,9 +1,8 @@
 // Makes a whole apartment from its number. The same number always gives the same apartment.
 import random { Rng }
 import ../rules/floor { Area, Floor, Square }
-import ../rules/reach
 import ../rules/robot { Heading }
-import ../rules/run { Run }
+import ../rules/run { Run, ticks_per_second }
 import ./furniture { Piece }
 import ./layout { Room }
 
@@ -24,7 +23,8 @@ pub fn Apartment.new(number: Number) -> Apartment {
   var rng = random.new(number)
   loop {
     apartment = draft(stairwells_in(number), edit rng) else continue
-    if apartment.is_open() { return apartment }
+    run = apartment.start_run()
+    if apartment.rooms.all(room => is_open(room, run)) and starts_safely(run) { return apartment }
   }
 }
 
@@ -59,14 +59,16 @@ pub fn Apartment.start_run(self) -> Run {
 
 fn Apartment.living_room(self) -> Area { @rooms[0].area }
 
-// Whether the robot can get to three quarters of the floor in every room.
-fn Apartment.is_open(self) -> Bool {
-  floor = @floor()
-  target = reach.brushed_from(floor, reach.spots_from(floor, @dock))
-  @rooms.all(room => {
-    squares = room.area.squares().filter(square => floor.at(square) is :bare | :rug)
-    4 * squares.count(square => target.has(square)) >= 3 * squares.size
-  })
+// Whether the robot can get to three quarters of the room's floor.
+fn is_open(room: Room, run: Run) -> Bool {
+  squares = room.area.squares().count(square => run.floor.at(square) is :bare | :rug)
+  4 * run.cleaning.share_of(room.area).target >= 3 * squares
+}
+
+// The press that starts a run also covers the sensor, so a long one mustn't be fatal.
+fn starts_safely(take run: Run) -> Bool {
+  for _ in 0..3 * ticks_per_second { _ = run.tick(true) }
+  run.ending() is none
 }
 
 // Gives none if there turns out to be no room for something.

@@ -30,3 +30,15 @@ test "every apartment has floor behind its sofa that's left out of the target" {
   bare = Area(0, 0, columns, rows).squares().filter(square => run.floor.at(square) == :bare)
   expect bare.count(square => not run.cleaning.target.has(square)) >= 10
 }
+
+test "in no apartment does holding the first press for three seconds end the run" {
+  var run = Apartment(each(1..=last_number)).start_run()
+  for _ in 0..300 { expect run.tick(true) is not none }
+}
+
+test "every square of the target counts toward exactly one room" {
+  apartment = Apartment(each(1..=last_number))
+  for square in apartment.start_run().cleaning.target {
+    expect apartment.rooms.count(room => room.with_doorways().has(square)) == 1
+  }
+}

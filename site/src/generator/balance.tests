@@ -1,7 +1,7 @@
 // Plays the apartments with simple players, to check that choosing edges well is what pays.
-import ../rules/run { Run, ticks_per_second }
+import ../rules/run { Run }
 import ../rules/stars
-import ./apartment { Apartment, Number }
+import ./apartment { Apartment, Number, last_number }
 
 // Holds the button just long enough to get over the rug that's ahead.
 fn cross(edit run: Run) {
@@ -19,14 +19,14 @@ fn cleaned_by(take run: Run, battery: Int) -> Int {
   if run.ending() == :fell { 0 } else { run.cleaning.cleaned.size }
 }
 
-// At each dark edge, this player takes the way that cleans more in the next four seconds.
-fn play_thoughtfully(number: Number) -> Int {
+// At each dark edge, this player takes the way that cleans more in the next `foresight` ticks.
+fn play_thoughtfully(number: Number, foresight: Int) -> Int {
   var run = Apartment(number).start_run()
   while run.ending() is none {
     if is_at_dark_edge(run) {
       var crossed = run
       cross(edit crossed)
-      horizon = run.battery - 4 * ticks_per_second
+      horizon = run.battery - foresight
       if cleaned_by(crossed, horizon) >= cleaned_by(run, horizon) { run = crossed }
     }
 
@@ -46,16 +46,15 @@ fn stars_for(run: Run) -> Int {
   stars.for_percent(stars.score(run) else panic("the robot fell"))
 }
 
-const sample: List<Number> = [1, 2, 3, 7, 12, 50, 99]
-
 test "someone who never presses the button gets no star" {
-  for number in sample { expect play_idly(number) == 0 }
+  expect play_idly(each(1..=last_number)) == 0
 }
 
-test "someone who looks ahead gets two stars, and three in the first apartments" {
-  for number in sample {
-    expect play_thoughtfully(number) >= if number <= 3 { 3 } else { 2 }
-  }
+test "three stars can be won in every apartment, by looking from two to eight seconds ahead" {
+  set_time_limit(120s)
+  number: Number = each(1..=last_number)
+  foresights = List.filled_by(25, attempt => 200 + (200 + 37 * attempt) % 600)
+  expect foresights.any(foresight => play_thoughtfully(number, foresight) == 3)
 }
 
 test "someone who never lets go ends up down the stairs, with no score" {

@@ -13,6 +13,12 @@ pub table Purpose | label: Str {
 
 pub data Room { purpose: Purpose, area: Area }
 
+// A doorway counts toward the room that's above it or on its left, so the rooms add up to the
+// whole.
+pub fn Room.with_doorways(self) -> Area {
+  Area { ..@area, right: @area.right + 1, bottom: @area.bottom + 1 }
+}
+
 const narrowest_room = 11
 const door_width = 7
 
