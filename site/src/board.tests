@@ -1,8 +1,10 @@
-import test_tabs { TestColor, open_tab, wait }
+import test_tabs { BrowserTab, TestColor, open_tab, wait }
 import ./generator/apartment { Apartment }
 import ./helpers { color_at, left_alone }
-import ./picture/shapes { middle_of }
+import ./picture/shapes { in_squares, middle_of }
 import ./rules/floor { Square }
+import ./rules/forecast { Forecast }
+import ./rules/robot { Point }
 
 with test_tabs
 
@@ -31,13 +33,17 @@ test "the bed is drawn over the squares that it blocks" {
 
 test "the floor is bright where the robot has been, gray where it hasn't, and hatched if sealed" {
   tab = open_tab("/")
+  tab.set_frame_rate(10)
   tab.press("space")
   wait(3s)
   (before, after) = (left_alone(1, 280), left_alone(1, 300))
+  forecast = Forecast(after.floor, after.robot)
+  dots = (forecast.ahead + forecast.if_open + forecast.if_covered).map(point => point.square())
   var seen = Set<Text>()
   for i, square in Apartment(1).rooms[0].area.squares() {
     if i % 5 != 0 or after.floor.at(square) != :bare { continue }
     if is_near(square, after.robot.at.square()) or is_near(square, Apartment(1).dock) { continue }
+    if dots.any(dot => dot.footprint().has(square)) { continue }
     expected = if before.cleaning.cleaned.has(square) {
       "wood"
     } else if after.cleaning.is_dusty(square) {
@@ -58,4 +64,26 @@ fn is_near(a: Square, b: Square) -> Bool { a.footprint().grown(2).has(b) }
 // Clean wood is orange, dust is a warm gray, and the hatching is blue.
 fn surface(color: TestColor) -> Str {
   if color.r > color.b + 80 { "wood" } else if color.r > color.b { "dust" } else { "hatching" }
+}
+
+fn color_under(tab: BrowserTab, point: Point) -> TestColor {
+  (x, y) = in_squares(point)
+  color_at(tab, x, y)
+}
+
+const ink = TestColor { r: 50, g: 43, b: 77, a: 255 }
+
+test "dark dots show the way with its eyes open, and red ones the way with them shut" {
+  tab = open_tab("/")
+  tab.set_frame_rate(10)
+  tab.press("space")
+  wait(2s)
+  run = left_alone(1, 200)
+  forecast = Forecast(run.floor, run.robot)
+
+  // There's a dot at every tenth tick.
+  dot = 40 - forecast.ahead.size % 10
+  expect color_under(tab, forecast.ahead[50]) == ink
+  expect color_under(tab, forecast.if_open[dot]) == ink
+  expect color_under(tab, forecast.if_covered[dot]) == TestColor { r: 229, g: 72, b: 61, a: 255 }
 }

@@ -5,6 +5,7 @@ import ../rules/floor { columns, rows }
 import ../rules/robot { Heading }
 import ../rules/run { Run, ticks_per_second }
 import ./dust
+import ./paths
 import ./scenery { Scenery }
 import ./shapes { Pen, in_squares, placed }
 import ./vacuum { Face }
@@ -30,6 +31,7 @@ pub fn Scene.draw(self, pen: Pen, scenery: Scenery, run: Run, is_covered: Bool, 
   dust.draw_film(pen, run.cleaning)
   pen.draw_image(scenery.fixtures, 0, 0, columns, rows)
   dust.draw_crumbs(pen, run.cleaning)
+  if run.ending() is none { paths.draw_forecast(pen, run) }
   placed(pen, between_ticks(run, is_covered, ticks_due), @angle, () => {
     vacuum.draw(pen, face_for(run, is_covered), F64(run.battery) / F64(ticks_per_second))
   })

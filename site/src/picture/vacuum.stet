@@ -5,8 +5,8 @@ import ./shapes { Pen, box, disc, line, oval, placed }
 
 pub type Face = watchful | blindfolded | terrified | asleep
 
-const ink = "#322b4d"
-const cloth = "#e5483d"
+pub const ink = "#322b4d"
+pub const cloth = "#e5483d"
 
 // Draws the robot at the origin, facing right. Its brushes turn, and it shivers, by `seconds`.
 pub fn draw(pen: Pen, face: Face, seconds: F64) {
