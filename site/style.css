@@ -207,6 +207,20 @@ aside {
   padding: 0 0.5rem;
 }
 
-.share {
-  min-width: 8.5rem;
+.verdict {
+  display: grid;
+  flex: 1;
+  gap: 0.6rem;
+  align-content: center;
+  border: 2px solid var(--ink);
+  outline: none;
+  text-align: center;
+}
+
+.verdict h2 {
+  font-size: 1.6rem;
+}
+
+.verdict .row {
+  justify-content: center;
 }

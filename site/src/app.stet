@@ -3,6 +3,7 @@ import ./board { Board }
 import ./controls { BlindfoldButton, HoldArea }
 import ./game
 import ./report
+import ./verdict { Verdict }
 
 view Page() {
   <main
@@ -17,10 +18,14 @@ view Page() {
     <aside>
       <div class="panel gauges"><report.Total/><report.Battery/></div>
       <report.Rooms/>
-      <div class="prompt">
-        <p role="status" class.urgent={game.is_frozen}>{@hint}</p>
-        <BlindfoldButton/>
-      </div>
+      if game.run.ending() is some(ending) {
+        <Verdict ending={ending}/>
+      } else {
+        <div class="prompt">
+          <p role="status" class.urgent={game.is_frozen}>{@hint}</p>
+          <BlindfoldButton/>
+        </div>
+      }
     </aside>
   </main>
 }

@@ -1,6 +1,7 @@
 // The canvas, which is fitted to its box and redrawn in every frame.
 import browser
 import ./game
+import ./picture/labels
 import ./picture/scene { Scene }
 import ./picture/scenery { Scenery }
 import ./picture/shapes { Pen }
@@ -26,11 +27,24 @@ fn animate(canvas: HTMLCanvasElement) {
     resize(canvas, pen, fit)
     scenery = Scenery(game.apartment, game.run, fit.scale)
     while measure(canvas) == fit {
-      scene.draw(pen, scenery, game.run, game.is_covered, game.ticks_due)
+      draw(pen, scene, scenery)
       now = await Window.next_frame()
       scene.follow(game.run, (now - last_frame) / 1000.0)
       last_frame = now
     }
+  }
+}
+
+fn draw(pen: Pen, scene: Scene, scenery: Scenery) {
+  scene.draw_apartment(pen, scenery, game.run)
+  square = game.run.robot.at.square()
+  match game.apartment.stairwells.first_where(stairwell => stairwell.has(square)) {
+    some(stairwell) => scene.draw_tumble(pen, game.run, stairwell)
+    none => scene.draw_robot(pen, game.run, game.is_covered, game.ticks_due)
+  }
+
+  if game.phase == :over {
+    labels.draw_room_shares(pen, game.apartment.rooms, game.run.cleaning)
   }
 }
 

@@ -34,6 +34,13 @@ pub fn pause() {
   if @phase == :rolling { @phase = :paused }
 }
 
+pub fn restart() {
+  @run = @apartment.start_run()
+  @phase = :ready
+  @ticks_due = 0.0
+  @holders = Set()
+}
+
 // A key that's let go in another window is never reported, which would leave the robot blind.
 task pause_when_away {
   loop {

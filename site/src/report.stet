@@ -47,7 +47,7 @@ data RoomRow { id: Text, room: Text, percent: Int }
 RoomRow is Fields
 
 fn row_for(room: Room, cleaning: Cleaning) -> RoomRow {
-  percent = cleaning.share_of(room.with_doorways()).percent()
+  percent = room.percent_swept(cleaning)
   RoomRow { id: room.purpose.name, room: room.purpose.label, percent }
 }
 

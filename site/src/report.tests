@@ -31,6 +31,7 @@ fn tally(left: Int, top: Int, right: Int, bottom: Int) -> Int {
 }
 
 test "the total and each room's share are those of the robot's path" {
+  set_time_limit(180s)
   expect [tally(1, 17, 28, 31), tally(29, 17, 47, 31), tally(1, 1, 13, 16)] == [254, 77, 62]
 
   tab = open_tab("/")

@@ -1,5 +1,6 @@
 // Divides the floor into rooms, and puts doors between them.
 import random { Rng }
+import ../rules/cleaning { Cleaning }
 import ../rules/floor { Area, columns, rows }
 
 // These are in order of size, so the largest room is always the living room.
@@ -17,6 +18,10 @@ pub data Room { purpose: Purpose, area: Area }
 // whole.
 pub fn Room.with_doorways(self) -> Area {
   Area { ..@area, right: @area.right + 1, bottom: @area.bottom + 1 }
+}
+
+pub fn Room.percent_swept(self, cleaning: Cleaning) -> Int {
+  cleaning.share_of(@with_doorways()).percent()
 }
 
 const narrowest_room = 11

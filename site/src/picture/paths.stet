@@ -1,9 +1,9 @@
-// The lines that show where the robot is going.
+// The lines that show where the robot is going, and where it has been.
 import browser
 import ../rules/forecast { Forecast }
 import ../rules/robot { Point }
 import ../rules/run { Run }
-import ./shapes { Pen, disc, in_squares }
+import ./shapes { Pen, disc, in_squares, line }
 import ./vacuum { cloth, ink }
 
 const ticks_between_dots = 10
@@ -25,4 +25,13 @@ fn draw_dots(pen: Pen, color: Str, points: [Point], battery: Int) {
     disc(pen, "white", x, y, radius + 0.05)
     disc(pen, color, x, y, radius)
   }
+}
+
+// Retraces the run from the dock. `progress` goes from 0 to 1.
+pub fn draw_trail(pen: Pen, run: Run, progress: F64) {
+  points = (run.trail + [run.robot.at]).map(in_squares)
+  traced = points[..(progress * F64(points.size)).to_int_clamped(0, points.size)]
+  line(pen, "rgb(50 43 77 / 0.3)", 0.22, traced)
+  line(pen, "white", 0.11, traced)
+  for (x, y) in traced { disc(pen, "white", x, y, 0.15) }
 }

@@ -1,17 +1,17 @@
 // Puts one frame of the picture together.
 import browser
 import math { tau }
-import ../rules/floor { columns, rows }
+import ../rules/floor { Area, columns, rows }
 import ../rules/robot { Heading }
 import ../rules/run { Run, ticks_per_second }
 import ./dust
 import ./paths
 import ./scenery { Scenery }
-import ./shapes { Pen, in_squares, placed }
+import ./shapes { Pen, in_squares, middle_of, placed }
 import ./vacuum { Face }
 
 // What the picture carries from one frame to the next, so that it moves smoothly.
-pub type Scene { angle: F64 }
+pub type Scene { angle: F64, seconds_since_end: F64 = 0.0 }
 
 pub fn Scene.new(run: Run) -> Scene { Scene { angle: angle_of(run.robot.heading) } }
 
@@ -20,20 +20,42 @@ fn angle_of(heading: Heading) -> F64 {
   F64(down).atan2(F64(across))
 }
 
-// The robot turns at once, but its picture takes a moment to swing round the shorter way.
 pub fn Scene.follow(edit self, run: Run, seconds: F64) {
+  @seconds_since_end = if run.ending() is none { 0.0 } else { @seconds_since_end + seconds }
+
+  // The robot turns at once, but its picture takes a moment to swing round the shorter way.
   turn = angle_of(run.robot.heading) - @angle
   @angle += (turn - tau * (turn / tau).round()) * min(1.0, 18.0 * seconds)
 }
 
-pub fn Scene.draw(self, pen: Pen, scenery: Scenery, run: Run, is_covered: Bool, ticks_due: F64) {
+pub fn Scene.draw_apartment(self, pen: Pen, scenery: Scenery, run: Run) {
   pen.draw_image(scenery.floors, 0, 0, columns, rows)
   dust.draw_film(pen, run.cleaning)
   pen.draw_image(scenery.fixtures, 0, 0, columns, rows)
   dust.draw_crumbs(pen, run.cleaning)
-  if run.ending() is none { paths.draw_forecast(pen, run) }
+  if run.ending() is none {
+    paths.draw_forecast(pen, run)
+  } else {
+    paths.draw_trail(pen, run, min(1.0, @seconds_since_end / 2.0))
+  }
+}
+
+pub fn Scene.draw_robot(self, pen: Pen, run: Run, is_covered: Bool, ticks_due: F64) {
   placed(pen, between_ticks(run, is_covered, ticks_due), @angle, () => {
     vacuum.draw(pen, face_for(run, is_covered), F64(run.battery) / F64(ticks_per_second))
+  })
+}
+
+// The robot spins and shrinks, and ends up looking back from the foot of the stairs.
+pub fn Scene.draw_tumble(self, pen: Pen, run: Run, stairwell: Area) {
+  depth = min(1.0, @seconds_since_end / 1.2).sqrt()
+  (top_x, top_y) = in_squares(run.robot.at)
+  (foot_x, foot_y) = middle_of(stairwell)
+  at = (top_x + (foot_x - top_x) * depth, top_y + (foot_y - top_y) * depth)
+  placed(pen, at, @angle + 2.5 * tau * depth, () => {
+    size = 1.0 - 0.55 * depth
+    pen.scale(size, size)
+    vacuum.draw(pen, :terrified, 0.0)
   })
 }
 
@@ -46,10 +68,7 @@ fn between_ticks(run: Run, is_covered: Bool, part: F64) -> (F64, F64) {
 }
 
 fn face_for(run: Run, is_covered: Bool) -> Face {
-  match run.ending() {
-    some(:fell) => :terrified
-    some(_) => :asleep
-    none if is_covered => :blindfolded
-    none => if run.is_on_rug() { :terrified } else { :watchful }
-  }
+  if run.ending() is not none { return :asleep }
+  if is_covered { return :blindfolded }
+  if run.is_on_rug() { :terrified } else { :watchful }
 }

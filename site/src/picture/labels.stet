@@ -1,0 +1,30 @@
+// Words that are written on the picture.
+import browser
+import ../generator/layout { Room }
+import ../rules/cleaning { Cleaning }
+import ./shapes { Pen, box, middle_of, placed }
+import ./vacuum { ink }
+
+pub fn draw_room_shares(pen: Pen, rooms: [Room], cleaning: Cleaning) {
+  for room in rooms {
+    words = "{room.purpose.label} {room.percent_swept(cleaning)}%"
+    draw_tag(pen, ink, words, middle_of(room.area))
+  }
+}
+
+fn draw_tag(pen: Pen, color: Str, words: Str, at: (F64, F64)) {
+  // A tag stays upright when the apartment is turned, and stays legible when it's small.
+  transform = pen.get_transform()
+  pixels_per_square = transform.a.hypot(transform.b) / window.device_pixel_ratio
+  size = max(0.05, 0.75 / pixels_per_square)
+  placed(pen, at, -transform.b.atan2(transform.a), () => {
+    pen.scale(size, size)
+    pen.font = "bold 16px ui-rounded, Arial, sans-serif"
+    pen.text_align = :center
+    width = pen.measure_text(words).width + 22.0
+    box(pen, "white", -width / 2.0 - 2.0, -16.0, width + 4.0, 32.0, radius: 16.0)
+    box(pen, color, -width / 2.0, -14.0, width, 28.0, radius: 14.0)
+    pen.fill_style = "white"
+    pen.fill_text(words, 0, 5.5)
+  })
+}

@@ -1,0 +1,42 @@
+import test_tabs { TestColor, css, open_tab, role, wait }
+import ./helpers { color_at, left_alone }
+import ./picture/shapes { in_squares }
+
+with test_tabs
+
+test "when the battery dies, the page shows the trail and each room's share" {
+  set_time_limit(180s)
+  tab = open_tab("/")
+  tab.set_frame_rate(10)
+  tab.press("space")
+  wait(74s)
+  expect not tab.is_visible("The battery is flat")
+  wait(5s)
+  expect tab.is_visible("The battery is flat") and tab.has_text(css(".verdict"), "Sweep 45%")
+  expect tab.texts(css(".battery b")) == ["0 s"]
+  expect tab.texts(css(".total p > *")) == ["27%", "312 of 1,137 squares"]
+  expect tab.texts(css(".share b")) == ["95%", "0%", "0%", "0%", "0%"]
+  for turn in left_alone(1, 7500).trail[..4] {
+    (x, y) = in_squares(turn)
+    expect color_at(tab, x, y) == TestColor { r: 255, g: 255, b: 255, a: 255 }
+  }
+}
+
+test "after a fall, a key that's still being pressed doesn't dismiss the verdict" {
+  set_time_limit(180s)
+  tab = open_tab("/")
+  tab.set_frame_rate(10)
+  tab.key_down("space")
+  wait(29s)
+  expect tab.is_visible("Those were the stairs") and tab.is_disabled("Try again")
+  wait(1s)
+  tab.key_repeat("space")
+  tab.key_up("space")
+  tab.press("space")
+  expect tab.has_text(css(".verdict"), "A fall earns no stars.")
+  expect tab.texts(css(".battery b")) == ["47 s"]
+
+  tab.click("Try again")
+  expect tab.has_text(role(:status), "to start")
+  expect tab.texts(css(".battery b, .total strong")) == ["0%", "75 s"]
+}
