@@ -224,3 +224,57 @@ aside {
 .verdict .row {
   justify-content: center;
 }
+
+.toolbar {
+  --gap: 0.25rem;
+}
+
+.toolbar > b {
+  margin-right: 0.5rem;
+  font-size: 0.875rem;
+}
+
+.directory {
+  width: 44rem;
+}
+
+.directory header {
+  display: flex;
+  align-items: start;
+  justify-content: space-between;
+}
+
+.doors {
+  display: grid;
+  grid-template-columns: repeat(auto-fill, minmax(3.3rem, 1fr));
+  gap: 0.35rem;
+  margin-top: 1rem;
+}
+
+.door {
+  display: grid;
+  gap: 0;
+  justify-content: center;
+  padding: 0.55rem 0 0.25rem;
+  border-radius: 1.2rem 1.2rem 0.25rem 0.25rem;
+  background: var(--paper);
+  line-height: 1.2;
+  text-align: center;
+}
+
+.door:hover {
+  background: #f5e2bd;
+}
+
+.door[aria-current] {
+  background: var(--ink);
+  color: white;
+}
+
+.door > span {
+  font-size: 0.75rem;
+}
+
+.earned {
+  color: var(--gold);
+}

@@ -1,6 +1,7 @@
 // Eyes Shut, Little Vacuum: a game that's played with one button.
 import ./board { Board }
 import ./controls { BlindfoldButton, HoldArea }
+import ./directory { Directory }
 import ./game
 import ./report
 import ./verdict { Verdict }
@@ -13,6 +14,10 @@ view Page() {
   >
     <header>
       <h1>"Eyes Shut, " <em>"Little Vacuum"</em></h1>
+      <div class="row toolbar">
+        if game.records.bests.get(game.number) is some(best) { <b>"Best {best}%"</b> }
+        <Directory/>
+      </div>
     </header>
     <div class="stage"><HoldArea><Board/></HoldArea></div>
     <aside>

@@ -9,7 +9,6 @@ import ./rules/floor { columns, rows }
 
 pub view Board() {
   <canvas
-    key={game.number}
     role="img"
     aria-label="The apartment, from above"
     on.mount={await animate(element)}
@@ -23,10 +22,10 @@ fn animate(canvas: HTMLCanvasElement) {
   pen = canvas.get_context("2d") else return
   var scene = Scene(game.run), last_frame = await Window.next_frame()
   loop {
-    fit = measure(canvas)
+    (fit, number) = (measure(canvas), game.number)
     resize(canvas, pen, fit)
     scenery = Scenery(game.apartment, game.run, fit.scale)
-    while measure(canvas) == fit {
+    while measure(canvas) == fit and game.number == number {
       draw(pen, scene, scenery)
       now = await Window.next_frame()
       scene.follow(game.run, (now - last_frame) / 1000.0)

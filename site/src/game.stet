@@ -1,5 +1,9 @@
 // The state of the game, and everything that the player can do to it.
-import ./generator/apartment { Apartment, Number }
+import router
+import storage
+import ./generator/apartment { Apartment, Number, all_numbers }
+import ./rules/records { Records }
+import ./rules/stars
 import ./rules/run as rules { ticks_per_second }
 
 pub type Phase = ready | rolling | paused | over
@@ -7,7 +11,10 @@ pub type Phase = ready | rolling | paused | over
 // Several things can hold the one button down at once, and it's up when they've all let go.
 pub type Holder = key(Text) | pointer(Int)
 
-pub var number: Number = 1
+live saved = storage.slot("records", Records {})
+pub live records = @saved.value
+
+pub var number = first_number()
 pub var apartment = Apartment(@number)
 pub var run = @apartment.start_run()
 pub var phase = Phase.ready
@@ -18,6 +25,23 @@ var holders = Set<Holder>()
 
 pub live is_covered = not @holders.is_empty() and @phase == :rolling
 pub live is_frozen = @phase == :rolling and not @is_covered and @run.is_on_rug()
+
+// A link names its apartment. Otherwise the player goes on from the first that has no star.
+fn first_number() -> Number {
+  linked_number() else all_numbers().first_where(number => @records.stars_in(number) == 0) else 1
+}
+
+fn linked_number() -> Number? { Number.of(try router.query("apartment")?.to_int()) }
+
+pub fn visit(number: Number) {
+  @number = number
+  @apartment = Apartment(number)
+  restart()
+  router.replace("?apartment={number}")
+}
+
+// After the last apartment comes the first again.
+pub fn visit_next() { visit(Number.of(@number + 1) else 1) }
 
 // A press also starts the run, or takes it up again after a pause.
 pub fn press(take holder: Holder) {
@@ -66,5 +90,12 @@ task roll {
     }
   }
 
+  finish()
+}
+
+fn finish() {
   @phase = :over
+  percent = stars.score(@run) else return
+  played = @number
+  @saved.change(it => it.note(played, percent))
 }

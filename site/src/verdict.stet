@@ -17,6 +17,9 @@ pub view Verdict(ending: Ending) {
     <p>{remark(stars.score(game.run))}</p>
     <div class="row">
       <button disabled={not @is_settled} on.click={game.restart()}>"Try again"</button>
+      <button class="primary" disabled={not @is_settled} on.click={game.visit_next()}>
+        "Next apartment"
+      </button>
     </div>
   </section>
 }

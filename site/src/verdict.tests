@@ -20,6 +20,12 @@ test "when the battery dies, the page shows the trail and each room's share" {
     (x, y) = in_squares(turn)
     expect color_at(tab, x, y) == TestColor { r: 255, g: 255, b: 255, a: 255 }
   }
+
+  expect tab.is_visible("Best 27%")
+  tab.click("Next apartment")
+  expect tab.is_visible("Apartment 2") and not tab.is_visible("Best 27%")
+  tab.visit("/?apartment=1")
+  expect tab.is_visible("Best 27%")
 }
 
 test "after a fall, a key that's still being pressed doesn't dismiss the verdict" {
@@ -35,6 +41,7 @@ test "after a fall, a key that's still being pressed doesn't dismiss the verdict
   tab.press("space")
   expect tab.has_text(css(".verdict"), "A fall earns no stars.")
   expect tab.texts(css(".battery b")) == ["47 s"]
+  expect tab.stored(:local, "records") is none
 
   tab.click("Try again")
   expect tab.has_text(role(:status), "to start")

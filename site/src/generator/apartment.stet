@@ -9,6 +9,8 @@ import ./layout { Room }
 pub const last_number = 99
 pub type Number = Int where 1 <= it <= last_number
 
+pub fn all_numbers() -> List<Number> { List.filled_by(last_number, i => Number(i + 1)) }
+
 pub data Apartment {
   rooms: List<Room>,
   doors: List<Area>,

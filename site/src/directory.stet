@@ -1,0 +1,55 @@
+// The list of the building's apartments, with the player's best in each.
+import widgets/dialog
+import ./game
+import ./generator/apartment { Number, all_numbers }
+import ./rules/stars
+
+pub view Directory() {
+  var is_open = false
+
+  <button
+    aria-haspopup="dialog"
+    on.click={
+      game.pause()
+      @is_open = true
+    }
+  >
+    "Apartment {game.number}"
+  </button>
+  if @is_open {
+    <dialog.Dialog class="directory" aria-label="Apartments" on.close={@is_open = false}>
+      <header>
+        <hgroup><h2>"Pick an apartment"</h2><p>"The first few have the fewest stairs."</p></hgroup>
+        <button on.click={@is_open = false}>"Close"</button>
+      </header>
+      <div class="doors">
+        for number in all_numbers() {
+          <Door
+            number={number}
+            on.choose={
+              game.visit(number)
+              @is_open = false
+            }
+          />
+        }
+      </div>
+    </dialog.Dialog>
+  }
+}
+
+view Door(number: Number, on.choose) {
+  live earned = game.records.stars_in(number)
+
+  <button
+    class="door plain"
+    aria-label="Number {number}, {@earned.with_noun("star", "stars")}"
+    aria-current={if number == game.number { "true" }}
+    autofocus={number == game.number}
+    on.click={on.choose()}
+  >
+    <b>{number}</b>
+    <span>
+      <span class="earned">{"★".repeat(@earned)}</span>{"☆".repeat(stars.goals.size - @earned)}
+    </span>
+  </button>
+}

@@ -1,0 +1,23 @@
+// The player's best percent in each apartment, by its number. This is what the browser saves.
+import json { Json }
+import ./stars
+
+pub data Records { bests: Map<Int, Int> = Map() }
+pub Records is Json
+
+pub fn Records.note(edit self, number: Int, percent: Int) {
+  claim @bests.get(number) == max(percent, (old @bests).get(number) else percent)
+  claim every other: Int {
+    if other != number { @bests.get(other) == (old @bests).get(other) }
+  }
+
+  @bests[number] = max(percent, @bests.get(number) else percent)
+}
+
+pub fn Records.stars_in(self, number: Int) -> Int { stars.for_percent(@bests.get(number) else 0) }
+
+test "a worse run leaves the best alone" {
+  var records = Records {}
+  for percent in [50, 62, 20] { records.note(3, percent) }
+  expect records.bests.get(3) == 62 and records.stars_in(3) == 2 and records.stars_in(4) == 0
+}
