@@ -1,23 +1,20 @@
 // Eyes Shut, Little Vacuum: a game that's played with one button.
 import ./board { Board }
 import ./controls { BlindfoldButton, HoldArea }
-import ./directory { Directory }
 import ./game
 import ./report
+import ./toolbar { Toolbar }
 import ./verdict { Verdict }
 
 view Page() {
   <main
     class="game light"
-    on.keydown={if event.key == " " { controls.hold_key(event) }}
+    on.keydown={if event.key == " " { controls.hold_key(event) } else { toolbar.press_key(event) }}
     on.keyup={controls.release_key(event)}
   >
     <header>
       <h1>"Eyes Shut, " <em>"Little Vacuum"</em></h1>
-      <div class="row toolbar">
-        if game.records.bests.get(game.number) is some(best) { <b>"Best {best}%"</b> }
-        <Directory/>
-      </div>
+      <Toolbar/>
     </header>
     <div class="stage"><HoldArea><Board/></HoldArea></div>
     <aside>

@@ -4,6 +4,7 @@ import storage
 import ./generator/apartment { Apartment, Number, all_numbers }
 import ./rules/records { Records }
 import ./rules/stars
+import ./sound
 import ./rules/run as rules { ticks_per_second }
 
 pub type Phase = ready | rolling | paused | over
@@ -25,6 +26,7 @@ var holders = Set<Holder>()
 
 pub live is_covered = not @holders.is_empty() and @phase == :rolling
 pub live is_frozen = @phase == :rolling and not @is_covered and @run.is_on_rug()
+pub live stars_earned = stars.so_far(@run)
 
 // A link names its apartment. Otherwise the player goes on from the first that has no star.
 fn first_number() -> Number {
@@ -58,6 +60,10 @@ pub fn pause() {
   if @phase == :rolling { @phase = :paused }
 }
 
+pub fn toggle_pause() {
+  if @phase == :paused { @phase = :rolling } else { pause() }
+}
+
 pub fn restart() {
   @run = @apartment.start_run()
   @phase = :ready
@@ -84,17 +90,27 @@ task roll {
     now = await Window.next_frame()
     @ticks_due += min(now - last_frame, longest_frame_ms) * F64(ticks_per_second) / 1000.0
     last_frame = now
-    while @ticks_due >= 1.0 {
-      @ticks_due -= 1.0
-      _ = @run.tick(@is_covered)
-    }
+    play_due_ticks()
   }
 
   finish()
 }
 
+fn play_due_ticks() {
+  stars_before = @stars_earned
+  while @ticks_due >= 1.0 {
+    @ticks_due -= 1.0
+    move = @run.tick(@is_covered)
+    if move == :bumped { sound.bump() }
+    if move == :shied { sound.squeak() }
+  }
+
+  if @stars_earned > stars_before { sound.chime() }
+}
+
 fn finish() {
   @phase = :over
+  if @run.ending() == :fell { sound.tumble() } else { sound.wind_down() }
   percent = stars.score(@run) else return
   played = @number
   @saved.change(it => it.note(played, percent))

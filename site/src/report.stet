@@ -29,8 +29,8 @@ pub view Total() {
     </p>
     <div class="goals">
       <Bar percent={F64(@share.percent())}/>
-      for goal in stars.goals {
-        <small class.reached={@share.percent() >= goal} style.left="{goal}%">
+      for i, goal in stars.goals key i {
+        <small class.reached={i < game.stars_earned} style.left="{goal}%">
           <Icon name={icons.star}/>
           "{goal}%"
         </small>

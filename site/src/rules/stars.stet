@@ -6,6 +6,11 @@ pub const goals: List<Int> = [45, 60, 75]
 
 pub fn for_percent(percent: Int) -> Int { goals.count(goal => percent >= goal) }
 
+// A fall loses them all.
+pub fn so_far(run: Run) -> Int {
+  if run.ending() == :fell { 0 } else { for_percent(run.cleaning.share().percent()) }
+}
+
 // The percent that a run goes on record with. One that's unfinished, or that fell, has none.
 pub fn score(run: Run) -> Int? {
   if run.ending() is some(:drained | :spotless) { run.cleaning.share().percent() } else { none }

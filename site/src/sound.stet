@@ -1,0 +1,44 @@
+// The robot's beeps and bumps.
+import browser
+import storage
+
+live muted = storage.slot("muted", false)
+pub live is_muted = @muted.value
+
+pub fn toggle() { @muted.set(not @is_muted) }
+
+// A browser allows sound only after a press, so this is made for the first note.
+var audio: AudioContext? = none
+
+pub fn bump() { play(150.0, 70.0, 0.09) }
+pub fn squeak() { play(700.0, 1250.0, 0.11) }
+
+pub fn chime() {
+  for i, pitch in [659.0, 784.0, 1047.0] { play(pitch, pitch, 0.35, delay: 0.09 * F64(i)) }
+}
+
+pub fn wind_down() { play(520.0, 90.0, 1.3) }
+
+// There's a wail, and then a thud for each step.
+pub fn tumble() {
+  play(1100.0, 250.0, 0.9)
+  for step in 1..=6 { play(230.0 - 20.0 * F64(step), 50.0, 0.14, delay: 0.17 * F64(step)) }
+}
+
+// Plays a note that slides from one pitch to another as it fades.
+fn play(from: F64, to: F64, seconds: F64, delay: F64 = 0.0) {
+  if @is_muted { return }
+  if @audio is none and window.supports("AudioContext") { @audio = AudioContext() }
+  context = @audio else return
+  start = context.current_time + delay
+  tone = OscillatorNode(context, type: :triangle)
+  tone.frequency.set_value_at_time(from, start)
+  tone.frequency.exponential_ramp_to_value_at_time(to, start + seconds)
+  volume = GainNode(context)
+  volume.gain.set_value_at_time(0.16, start)
+  volume.gain.exponential_ramp_to_value_at_time(0.002, start + seconds)
+  tone.connect(volume)
+  volume.connect(context.destination)
+  tone.start(start)
+  tone.stop(start + seconds)
+}

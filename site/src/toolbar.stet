@@ -1,0 +1,54 @@
+// The buttons above the board, and their keys. None of them steers the robot.
+import icons { Icon }
+import widgets/shortcuts { Command }
+import widgets/tooltips
+import ./directory { Directory }
+import ./game
+import ./sound
+
+type Choice = pause | restart | mute
+
+const commands: List<Command<Choice>> = [
+  Command { id: Choice.pause, label: "Pause", keys: "p" },
+  Command { id: Choice.restart, label: "Start over", keys: "r" },
+  Command { id: Choice.mute, label: "Mute", keys: "m" },
+]
+
+var listener = shortcuts.Listener()
+
+pub fn press_key(event: KeyEvent) {
+  match @listener.press(event, commands) else return {
+    :pause => game.toggle_pause()
+    :restart => game.restart()
+    :mute => sound.toggle()
+  }
+}
+
+pub view Toolbar() {
+  <div class="row toolbar">
+    if game.records.bests.get(game.number) is some(best) { <b>"Best {best}%"</b> }
+    <Directory/>
+    <Tool
+      label="Pause"
+      shortcut="P"
+      aria-pressed={game.phase == :paused}
+      disabled={game.phase is :ready | :over}
+      on.click={game.toggle_pause()}
+    >
+      <Icon name={icons.pause}/>
+    </Tool>
+    <Tool label="Start over" shortcut="R" on.click={game.restart()}>
+      <Icon name={icons.rotate_ccw}/>
+    </Tool>
+    <Tool label="Mute" shortcut="M" aria-pressed={sound.is_muted} on.click={sound.toggle()}>
+      <Icon name={if sound.is_muted { icons.volume_x } else { icons.volume_2 }}/>
+    </Tool>
+    <tooltips.Tooltips/>
+  </div>
+}
+
+view Tool(label: Str, shortcut: Str, children: view(), ...button) {
+  <button class="icon ghost" aria-label={label} data-tip={label} data-tip-keys={shortcut} ...>
+    children()
+  </button>
+}

@@ -1,0 +1,37 @@
+import test_tabs { css, open_tab, role, wait }
+
+with test_tabs
+
+test "pausing holds the battery, and starting over fills it" {
+  tab = open_tab("/")
+  tab.set_frame_rate(10)
+  uses_keys = each(true, false)
+  expect tab.is_disabled("Pause")
+  tab.press("space")
+  for seconds_left in ["74 s", "74 s", "73 s"] {
+    wait(1.3s)
+    expect tab.texts(css(".battery b")) == [seconds_left]
+    if uses_keys { tab.press("p") } else { tab.click("Pause") }
+  }
+
+  if uses_keys { tab.press("r") } else { tab.click("Start over") }
+  expect tab.texts(css(".battery b")) == ["75 s"]
+}
+
+test "starting over with Space held waits for a fresh press" {
+  tab = open_tab("/")
+  tab.key_down("space")
+  tab.press("r")
+  tab.key_repeat("space")
+  tab.key_up("space")
+  expect tab.has_text(role(:status), "to start")
+}
+
+test "the sound stays off after a reload" {
+  tab = open_tab("/")
+  tab.press("m")
+  tab.reload()
+  expect tab.attribute("Mute", "aria-pressed") == "true"
+  tab.click("Mute")
+  expect tab.attribute("Mute", "aria-pressed") == "false"
+}
