@@ -79,7 +79,9 @@ aside {
 }
 
 .prompt p {
-  font-size: 0.85rem;
+  margin: 0;
+  font-size: 0.95rem;
+  font-weight: 700;
   text-align: center;
 }
 
@@ -278,3 +280,30 @@ aside {
 .earned {
   color: var(--gold);
 }
+
+.guide {
+  padding: 0 0.5rem;
+  font-size: 0.875rem;
+}
+
+.guide ul {
+  margin: 0.5rem 0 0;
+  padding: 0;
+}
+
+.guide li {
+  display: flex;
+  align-items: center;
+  gap: 0.6rem;
+  margin: 0.1rem 0;
+}
+
+.guide i {
+  width: 30px;
+  height: 14px;
+}
+
+.dots { background: radial-gradient(circle, currentColor 3px, transparent 3.5px) 0 0 / 10px 14px }
+.dots.covered { color: var(--coral) }
+.tasseled { border-inline: 3px dotted #fff8e7; background: #121016 }
+.hatched { background: repeating-linear-gradient(135deg, #9c94b3 0 5px, #756c98 5px 7px) }

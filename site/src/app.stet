@@ -2,6 +2,7 @@
 import ./board { Board }
 import ./controls { BlindfoldButton, HoldArea }
 import ./game
+import ./guide { Guide, Hint }
 import ./report
 import ./toolbar { Toolbar }
 import ./verdict { Verdict }
@@ -23,20 +24,12 @@ view Page() {
       if game.run.ending() is some(ending) {
         <Verdict ending={ending}/>
       } else {
+        <Guide/>
         <div class="prompt">
-          <p role="status" class.urgent={game.is_frozen}>{@hint}</p>
+          <Hint/>
           <BlindfoldButton/>
         </div>
       }
     </aside>
   </main>
-}
-
-live hint = match game.phase {
-  :ready => "Press Space, or tap the apartment, to start."
-  :paused => "Paused. Press Space or tap to go on."
-  :rolling if game.is_frozen => "Frozen with fright! Hold to get it off the rug."
-  :rolling if game.is_covered => "Eyes shut. It will roll onto anything."
-  :rolling => "Eyes open. It turns back at anything dark."
-  :over => ""
 }

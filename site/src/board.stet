@@ -42,6 +42,7 @@ fn draw(pen: Pen, scene: Scene, scenery: Scenery) {
     none => scene.draw_robot(pen, game.run, game.is_covered, game.ticks_due)
   }
 
+  if game.phase == :ready { labels.draw_briefing(pen, game.apartment) }
   if game.phase == :over {
     labels.draw_room_shares(pen, game.apartment.rooms, game.run.cleaning)
   }

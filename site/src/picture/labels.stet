@@ -1,9 +1,10 @@
 // Words that are written on the picture.
 import browser
+import ../generator/apartment { Apartment }
 import ../generator/layout { Room }
 import ../rules/cleaning { Cleaning }
 import ./shapes { Pen, box, middle_of, placed }
-import ./vacuum { ink }
+import ./vacuum { cloth, ink }
 
 pub fn draw_room_shares(pen: Pen, rooms: [Room], cleaning: Cleaning) {
   for room in rooms {
@@ -12,12 +13,18 @@ pub fn draw_room_shares(pen: Pen, rooms: [Room], cleaning: Cleaning) {
   }
 }
 
-fn draw_tag(pen: Pen, color: Str, words: Str, at: (F64, F64)) {
+// The stairs are pointed out before the run. During it, the player has to remember them.
+pub fn draw_briefing(pen: Pen, apartment: Apartment) {
+  for stairwell in apartment.stairwells { draw_tag(pen, cloth, "Stairs!", middle_of(stairwell), lift: 2.2) }
+}
+
+fn draw_tag(pen: Pen, color: Str, words: Str, at: (F64, F64), lift: F64 = 0.0) {
   // A tag stays upright when the apartment is turned, and stays legible when it's small.
   transform = pen.get_transform()
   pixels_per_square = transform.a.hypot(transform.b) / window.device_pixel_ratio
   size = max(0.05, 0.75 / pixels_per_square)
   placed(pen, at, -transform.b.atan2(transform.a), () => {
+    pen.translate(0, -lift)
     pen.scale(size, size)
     pen.font = "bold 16px ui-rounded, Arial, sans-serif"
     pen.text_align = :center

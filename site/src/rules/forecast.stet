@@ -9,8 +9,8 @@ pub data Forecast { ahead: List<Point>, if_open: List<Point> = [], if_covered: L
 const ticks_ahead = 240
 const ticks_past_edge = 130
 
-pub fn Forecast.new(floor: Floor, take robot: Robot) -> Forecast {
-  var ahead = List<Point>()
+pub fn Forecast.new(floor: Floor, start: Robot) -> Forecast {
+  var robot = start, ahead = List<Point>()
   for _ in 0..ticks_ahead {
     at_edge = robot
     if robot.step(floor, false) is :shied | :froze {
@@ -24,8 +24,8 @@ pub fn Forecast.new(floor: Floor, take robot: Robot) -> Forecast {
   Forecast { ahead }
 }
 
-fn path(floor: Floor, take robot: Robot, is_covered: Bool) -> List<Point> {
-  var points = List<Point>()
+fn path(floor: Floor, start: Robot, is_covered: Bool) -> List<Point> {
+  var robot = start, points = List<Point>()
   while points.size < ticks_past_edge and floor.at(robot.at.square()) != :stairs {
     if robot.step(floor, is_covered) == :froze { break }
     points.push(robot.at)
