@@ -37,6 +37,12 @@ body {
   gap: 0.25rem 1rem;
 }
 
+h1,
+h2,
+p {
+  margin: 0;
+}
+
 h1 {
   font-size: clamp(1.35rem, 3vw, 2.2rem);
 }
@@ -57,6 +63,8 @@ h1 em {
   border-radius: 14px;
   box-shadow: 0 10px 30px -10px rgb(50 43 77 / 0.55);
 }
+
+/* The button and its hint */
 
 .hold-area {
   cursor: pointer;
@@ -79,7 +87,6 @@ aside {
 }
 
 .prompt p {
-  margin: 0;
   font-size: 0.95rem;
   font-weight: 700;
   text-align: center;
@@ -110,6 +117,8 @@ aside {
   background: #a92f28;
   box-shadow: none;
 }
+
+/* The gauges and the rooms */
 
 .panel {
   padding: 0.75rem 1rem;
@@ -171,6 +180,7 @@ aside {
 
 .goals {
   position: relative;
+  margin-top: 0.5rem;
   height: 2.4rem;
 }
 
@@ -209,6 +219,8 @@ aside {
   padding: 0 0.5rem;
 }
 
+/* The verdict */
+
 .verdict {
   display: grid;
   flex: 1;
@@ -226,6 +238,8 @@ aside {
 .verdict .row {
   justify-content: center;
 }
+
+/* The toolbar and the list of apartments */
 
 .toolbar {
   --gap: 0.25rem;
@@ -281,6 +295,8 @@ aside {
   color: var(--gold);
 }
 
+/* The key to the picture */
+
 .guide {
   padding: 0 0.5rem;
   font-size: 0.875rem;
@@ -307,3 +323,38 @@ aside {
 .dots.covered { color: var(--coral) }
 .tasseled { border-inline: 3px dotted #fff8e7; background: #121016 }
 .hatched { background: repeating-linear-gradient(135deg, #9c94b3 0 5px, #756c98 5px 7px) }
+
+/* A short window keeps the button in view by leaving out the rooms until the run is over. */
+@media (orientation: landscape) and (max-height: 690px) {
+  aside:has(.prompt) .rooms { display: none }
+}
+
+@media (orientation: landscape) and (max-height: 520px) {
+  .game { padding-block: 0.25rem 0.5rem; row-gap: 0.25rem }
+  .guide ul, .rooms { display: none }
+  .blindfold { height: 3rem }
+  aside { gap: 0.4rem }
+}
+
+/* On a tall screen the board stands on end, between the gauges and the button. */
+@media (orientation: portrait) {
+  .game {
+    grid-template-columns: minmax(0, max(23rem, (100svh - 18rem) / 1.5));
+    gap: 0.5rem;
+    align-content: start;
+    padding: 0.5rem 0.75rem 1.5rem;
+  }
+
+  .game > header { justify-content: center; row-gap: 0 }
+  .stage { grid-row: 3; justify-self: center; width: min(100%, max(15rem, (100svh - 18rem) / 1.5)) }
+  .stage canvas { aspect-ratio: 2 / 3 }
+  aside { display: contents }
+  .gauges { grid-row: 2; display: grid; grid-template-columns: 1fr 1.3fr; gap: 0.75rem; padding-block: 0.4rem }
+  .total { display: flex; align-items: center }
+  .total strong { width: 3rem; font-size: 1.25rem }
+  .total p span { display: none }
+  .goals { flex: 1; height: auto; margin: 0 }
+  .goals small { top: -0.15rem; font-size: 0 }
+  .goals svg { width: 0.85rem; height: 0.85rem }
+  .prompt, .verdict { grid-row: 4 }
+}

@@ -67,3 +67,17 @@ test "random clicks and keys break nothing" {
   tab.set_frame_rate(10)
   expect tab.run_random_steps(40) succeeds
 }
+
+test "the whole board and the button are in view on any screen" {
+  tab = open_tab("/")
+  for (width, height) in [
+    (390, 800), (360, 640), (844, 390), (820, 1180), (1366, 650), (1280, 720),
+  ] {
+    tab.resize(width, height)
+    expect not tab.overflows_horizontally(css("html"))
+    for part in [css("canvas"), css(".blindfold")] {
+      bounds = tab.bounding_box(part)
+      expect bounds.y + bounds.height <= F64(height)
+    }
+  }
+}

@@ -1,4 +1,4 @@
-import test_tabs { BrowserTab, TestColor, open_tab, wait }
+import test_tabs { BrowserTab, TestColor, css, open_tab, wait }
 import ./generator/apartment { Apartment }
 import ./helpers { color_at, left_alone }
 import ./picture/shapes { in_squares, middle_of }
@@ -23,12 +23,24 @@ test "every rug and stairwell is drawn where it lies, in the same black" {
   }
 }
 
+const quilt = TestColor { r: 242, g: 181, b: 60, a: 255 }
+
+fn bed_in(apartment: Apartment) -> (F64, F64) {
+  bed = apartment.furniture.first_where(piece => piece.kind == :bed) else panic("it has no bed")
+  middle_of(bed.area)
+}
+
 test "the bed is drawn over the squares that it blocks" {
   tab = open_tab("/")
   wait(100ms)
-  bed = Apartment(1).furniture.first_where(piece => piece.kind == :bed) else panic("it has no bed")
-  (x, y) = middle_of(bed.area)
-  expect color_at(tab, x, y) == TestColor { r: 242, g: 181, b: 60, a: 255 }
+  (x, y) = bed_in(Apartment(1))
+  expect color_at(tab, x, y) == quilt
+
+  tab.click("Apartment 1")
+  tab.click("Number 12, 0 stars")
+  wait(100ms)
+  (new_x, new_y) = bed_in(Apartment(12))
+  expect color_at(tab, new_x, new_y) == quilt and color_at(tab, x, y) != quilt
 }
 
 test "the floor is bright where the robot has been, gray where it hasn't, and hatched if sealed" {
@@ -86,4 +98,13 @@ test "dark dots show the way with its eyes open, and red ones the way with them 
   expect color_under(tab, forecast.ahead[50]) == ink
   expect color_under(tab, forecast.if_open[dot]) == ink
   expect color_under(tab, forecast.if_covered[dot]) == TestColor { r: 229, g: 72, b: 61, a: 255 }
+}
+
+test "on a phone, the apartment is turned a quarter turn clockwise" {
+  tab = open_tab("/")
+  tab.resize(390, 800, pixel_ratio: 2.0)
+  wait(100ms)
+  (x, y) = bed_in(Apartment(1))
+  scale = tab.bounding_box(css("canvas")).width / 32.0
+  expect tab.color_at(css("canvas"), (32.0 - y) * scale, x * scale) == quilt
 }
