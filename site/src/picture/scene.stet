@@ -8,10 +8,11 @@ import ./dust
 import ./paths
 import ./scenery { Scenery }
 import ./shapes { Pen, in_squares, middle_of, placed }
+import ./sparkles { Sparkles }
 import ./vacuum { Face }
 
 // What the picture carries from one frame to the next, so that it moves smoothly.
-pub type Scene { angle: F64, seconds_since_end: F64 = 0.0 }
+pub type Scene { angle: F64, seconds_since_end: F64 = 0.0, sparkles: Sparkles = Sparkles() }
 
 pub fn Scene.new(run: Run) -> Scene { Scene { angle: angle_of(run.robot.heading) } }
 
@@ -21,6 +22,7 @@ fn angle_of(heading: Heading) -> F64 {
 }
 
 pub fn Scene.follow(edit self, run: Run, seconds: F64) {
+  @sparkles.follow(run.cleaning.cleaned, seconds)
   @seconds_since_end = if run.ending() is none { 0.0 } else { @seconds_since_end + seconds }
 
   // The robot turns at once, but its picture takes a moment to swing round the shorter way.
@@ -33,6 +35,7 @@ pub fn Scene.draw_apartment(self, pen: Pen, scenery: Scenery, run: Run) {
   dust.draw_film(pen, run.cleaning)
   pen.draw_image(scenery.fixtures, 0, 0, columns, rows)
   dust.draw_crumbs(pen, run.cleaning)
+  @sparkles.draw(pen)
   if run.ending() is none {
     paths.draw_forecast(pen, run)
   } else {
