@@ -231,8 +231,14 @@ aside {
   text-align: center;
 }
 
+.verdict .stars {
+  color: #c9c0b2;
+  font-size: 2.6rem;
+  line-height: 1;
+}
+
 .verdict h2 {
-  font-size: 1.6rem;
+  font-size: 1.45rem;
 }
 
 .verdict .row {

@@ -57,6 +57,7 @@ test "a player who lets go only for the stairs wins stars" {
   expect 60 <= percent < 75
   expect tab.texts(css(".total p > *")) == ["{percent}%", "{cleaned} of 1,137 squares"]
   expect tab.texts(css(".reached")) == ["45%", "60%"]
+  expect tab.texts(css(".verdict .stars")) == ["★★☆"]
   expect tab.is_visible("That earns 2 stars. Sweep 75% for the next.")
   expect tab.is_visible("Best {percent}%")
 }

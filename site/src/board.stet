@@ -42,8 +42,13 @@ fn draw(pen: Pen, scene: Scene, scenery: Scenery) {
     none => scene.draw_robot(pen, game.run, game.is_covered, game.ticks_due)
   }
 
-  if game.phase == :ready { labels.draw_briefing(pen, game.apartment) }
-  if game.phase == :over {
+  if game.phase == :ready { labels.point_out_stairs(pen, game.apartment) }
+  if game.phase == :ready and game.number == 1 { labels.point_out_a_rug(pen, game.apartment) }
+  if game.is_frozen {
+    labels.draw_speech(pen, "Eek! Keep holding!", game.run.robot.at)
+  }
+
+  if scene.has_settled() {
     labels.draw_room_shares(pen, game.apartment.rooms, game.run.cleaning)
   }
 }

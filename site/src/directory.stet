@@ -1,8 +1,9 @@
 // The list of the building's apartments, with the player's best in each.
+import icons { Icon }
 import widgets/dialog
 import ./game
 import ./generator/apartment { Number, all_numbers }
-import ./rules/stars
+import ./report { Stars }
 
 pub view Directory() {
   var is_open = false
@@ -15,6 +16,7 @@ pub view Directory() {
     }
   >
     "Apartment {game.number}"
+    <Icon name={icons.chevron_down}/>
   </button>
   if @is_open {
     <dialog.Dialog class="directory" aria-label="Apartments" on.close={@is_open = false}>
@@ -48,8 +50,6 @@ view Door(number: Number, on.choose) {
     on.click={on.choose()}
   >
     <b>{number}</b>
-    <span>
-      <span class="earned">{"★".repeat(@earned)}</span>{"☆".repeat(stars.goals.size - @earned)}
-    </span>
+    <Stars earned={@earned}/>
   </button>
 }

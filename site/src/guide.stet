@@ -3,7 +3,9 @@ import ./game
 
 pub view Guide() {
   <section class="guide" aria-label="How to play">
-    <p>"It takes every rug for a cliff. Shut its eyes to get it across, and open them before the real stairs."</p>
+    <p>
+      "It takes every rug for a cliff. Shut its eyes to get it across, and open them before the real stairs."
+    </p>
     <ul>
       <li><i class="dots"></i>"Its way with eyes open"</li>
       <li><i class="dots covered"></i>"Its way with eyes shut"</li>

@@ -39,6 +39,13 @@ pub view Total() {
   </div>
 }
 
+pub view Stars(earned: Int) {
+  <span class="stars">
+    <span class="earned">{"★".repeat(earned)}</span>
+    {"☆".repeat(stars.goals.size - earned)}
+  </span>
+}
+
 view Bar(percent: F64) {
   <span class="bar"><span style.width="{percent}%"></span></span>
 }

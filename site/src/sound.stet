@@ -22,7 +22,9 @@ pub fn wind_down() { play(520.0, 90.0, 1.3) }
 // There's a wail, and then a thud for each step.
 pub fn tumble() {
   play(1100.0, 250.0, 0.9)
-  for step in 1..=6 { play(230.0 - 20.0 * F64(step), 50.0, 0.14, delay: 0.17 * F64(step)) }
+  for step in 1..=6 {
+    play(230.0 - 20.0 * F64(step), 50.0, 0.14, delay: 0.17 * F64(step))
+  }
 }
 
 // Plays a note that slides from one pitch to another as it fades.

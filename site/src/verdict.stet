@@ -1,5 +1,6 @@
 // What the page says when a run is over.
 import ./game
+import ./report { Stars }
 import ./rules/run { Ending }
 import ./rules/stars
 
@@ -13,6 +14,7 @@ pub view Verdict(ending: Ending) {
   }
 
   <section class="panel verdict" tabindex="-1" autofocus aria-labelledby="verdict">
+    <Stars earned={game.stars_earned}/>
     <h2 id="verdict">{headline(ending)}</h2>
     <p>{remark(stars.score(game.run))}</p>
     <div class="row">

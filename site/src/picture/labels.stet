@@ -3,7 +3,9 @@ import browser
 import ../generator/apartment { Apartment }
 import ../generator/layout { Room }
 import ../rules/cleaning { Cleaning }
-import ./shapes { Pen, box, middle_of, placed }
+import ../rules/floor { Area, columns, rows }
+import ../rules/robot { Point }
+import ./shapes { Pen, box, in_squares, middle_of, placed }
 import ./vacuum { cloth, ink }
 
 pub fn draw_room_shares(pen: Pen, rooms: [Room], cleaning: Cleaning) {
@@ -14,8 +16,23 @@ pub fn draw_room_shares(pen: Pen, rooms: [Room], cleaning: Cleaning) {
 }
 
 // The stairs are pointed out before the run. During it, the player has to remember them.
-pub fn draw_briefing(pen: Pen, apartment: Apartment) {
-  for stairwell in apartment.stairwells { draw_tag(pen, cloth, "Stairs!", middle_of(stairwell), lift: 2.2) }
+pub fn point_out_stairs(pen: Pen, apartment: Apartment) {
+  for stairwell in apartment.stairwells {
+    draw_tag(pen, cloth, "Stairs!", middle_of(stairwell), lift: 2.2)
+  }
+}
+
+pub fn point_out_a_rug(pen: Pen, apartment: Apartment) {
+  door = apartment.doors.min_by(distance_from_middle) else return
+  draw_tag(pen, ink, "Hold to cross a rug", middle_of(door), lift: 2.2)
+}
+
+fn distance_from_middle(area: Area) -> Int {
+  (area.left + area.right - columns).abs() + (area.top + area.bottom - rows).abs()
+}
+
+pub fn draw_speech(pen: Pen, words: Str, robot: Point) {
+  draw_tag(pen, ink, words, in_squares(robot), lift: 2.0)
 }
 
 fn draw_tag(pen: Pen, color: Str, words: Str, at: (F64, F64), lift: F64 = 0.0) {

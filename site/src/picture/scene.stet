@@ -49,9 +49,13 @@ pub fn Scene.draw_robot(self, pen: Pen, run: Run, is_covered: Bool, ticks_due: F
   })
 }
 
+const tumble_seconds = 1.2
+
+pub fn Scene.has_settled(self) -> Bool { @seconds_since_end >= tumble_seconds }
+
 // The robot spins and shrinks, and ends up looking back from the foot of the stairs.
 pub fn Scene.draw_tumble(self, pen: Pen, run: Run, stairwell: Area) {
-  depth = min(1.0, @seconds_since_end / 1.2).sqrt()
+  depth = min(1.0, @seconds_since_end / tumble_seconds).sqrt()
   (top_x, top_y) = in_squares(run.robot.at)
   (foot_x, foot_y) = middle_of(stairwell)
   at = (top_x + (foot_x - top_x) * depth, top_y + (foot_y - top_y) * depth)
