@@ -27,7 +27,7 @@ pub fn Cleaning.sweep(edit self, middle: Square) {
   claim identical(@target, old @target)
   claim every square: Square {
     @cleaned.has(square)
-      == ((old @cleaned).has(square) or (@target.has(square) and middle.footprint().has(square)))
+      == ((old @cleaned).has(square) or (@target.has(square) and middle.is_within_one_of(square)))
   }
 
   // Going over old ground earns nothing.
@@ -43,9 +43,9 @@ pub fn Cleaning.sweep(edit self, middle: Square) {
   }
 }
 
-spec fn Cleaning.is_clean_around(self, middle: Square) -> Bool {
+pub spec fn Cleaning.is_clean_around(self, middle: Square) -> Bool {
   every square: Square {
-    if middle.footprint().has(square) { not @is_dusty(square) }
+    if middle.is_within_one_of(square) { not @is_dusty(square) }
   }
 }
 

@@ -57,6 +57,11 @@ pub fn Area.squares(self) -> List<Square> {
 // The nine squares that the robot and its brushes cover while its middle is on this one.
 pub fn Square.footprint(self) -> Area { Area(@x - 1, @y - 1, 3, 3) }
 
+// The claims use this in place of `footprint`, so that a slip in that can't hide from them.
+pub spec fn Square.is_within_one_of(self, other: Square) -> Bool {
+  -1 <= other.x - @x <= 1 and -1 <= other.y - @y <= 1
+}
+
 // Walls and furniture are both solid.
 pub type Ground = bare | rug | stairs | solid
 
@@ -83,7 +88,7 @@ pub fn Floor.lay(edit self, area: Area, ground: Ground) {
 // Whether there's room for the robot to have its middle on this square.
 pub fn Floor.fits_robot(self, middle: Square) -> Bool {
   claim result == every square: Square {
-    if middle.footprint().has(square) { @at(square) != :solid }
+    if middle.is_within_one_of(square) { @at(square) != :solid }
   }
 
   middle.footprint().squares().all(square => @at(square) != :solid)

@@ -65,7 +65,7 @@ pub fn spots_from(floor: Floor, dock: Square) -> List<Square> {
 pub fn brushed_from(floor: Floor, spots: [Square]) -> Set<Square> {
   claim every square: Square {
     result.has(square)
-      == (floor.at(square) is :bare | :rug and any spot in spots { spot.footprint().has(square) })
+      == (floor.at(square) is :bare | :rug and any spot in spots { spot.is_within_one_of(square) })
   }
 
   reached = Set.of(spots)
@@ -75,7 +75,7 @@ pub fn brushed_from(floor: Floor, spots: [Square]) -> Set<Square> {
 }
 
 fn is_beside_any(square: Square, spots: Set<Square>) -> Bool {
-  claim result == any spot in spots { spot.footprint().has(square) }
+  claim result == any spot in spots { spot.is_within_one_of(square) }
 
   square.footprint().squares().any(spot => spots.has(spot))
 }

@@ -54,7 +54,12 @@ pub fn Run.tick(edit self, is_covered: Bool) -> Move? {
   // What's clean stays clean, and nothing is cleaned from a distance.
   claim every square in old @cleaning.cleaned { @cleaning.cleaned.has(square) }
   claim every square in @cleaning.cleaned {
-    (old @cleaning.cleaned).has(square) or @robot.at.square().footprint().has(square)
+    (old @cleaning.cleaned).has(square) or @robot.at.square().is_within_one_of(square)
+  }
+
+  // Unless it has just fallen, the robot leaves no dust under its brushes.
+  claim if result is not none and @ending() != :fell {
+    @cleaning.is_clean_around(@robot.at.square())
   }
 
   if @ending() is not none { return none }
