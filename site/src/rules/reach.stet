@@ -37,15 +37,9 @@ pub fn spots_from(floor: Floor, dock: Square) -> List<Square> {
 
   var spots: List<Square> = [dock], seen = Set.of([dock]), explored = 0
   while explored < spots.size {
-    invariant every square: Square { seen.has(square) == spots.has(square) }
-    invariant every i in 0..explored { leads_only_to(floor, spots[i], spots) }
-
     around = neighbors(spots[explored])
-    spec known = spots
     for tried, next in around {
       invariant every square: Square { seen.has(square) == spots.has(square) }
-      invariant spots.size >= known.size and every i in 0..known.size { spots[i] == known[i] }
-      invariant every square in known { seen.has(square) }
       invariant every i in 0..tried {
         if can_stand(floor, around[i]) { seen.has(around[i]) }
       }
