@@ -1,7 +1,7 @@
 import test_tabs { BrowserTab, TestColor, css, open_tab, wait }
 import ./generator/apartment { Apartment }
 import ./helpers { color_at, left_alone }
-import ./picture/shapes { in_squares, middle_of }
+import ./picture/shapes { in_squares, middle_of, noise }
 import ./rules/floor { Square }
 import ./rules/forecast { Forecast }
 import ./rules/robot { Point }
@@ -107,4 +107,17 @@ test "on a phone, the apartment is turned a quarter turn clockwise" {
   (x, y) = bed_in(Apartment(1))
   scale = tab.bounding_box(css("canvas")).width / 32.0
   expect tab.color_at(css("canvas"), (32.0 - y) * scale, x * scale) == quilt
+}
+
+test "a rug has crumbs on it until it's crossed" {
+  tab = open_tab("/")
+  tab.resize(1280, 800, pixel_ratio: 2.0)
+  tab.set_frame_rate(10)
+  wait(200ms)
+  square = Square { x: 21, y: 24 }
+  (x, y) = (21.14 + 0.7 * noise(square, 2), 24.14 + 0.7 * noise(square, 3))
+  expect color_at(tab, x, y).r > 100
+  tab.key_down("space")
+  wait(5s)
+  expect color_at(tab, x, y).r < 60
 }

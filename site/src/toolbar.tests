@@ -35,3 +35,15 @@ test "the sound stays off after a reload" {
   tab.click("Mute")
   expect tab.attribute("Mute", "aria-pressed") == "false"
 }
+
+test "a pointer that's down when the run ends doesn't hold the button in the next" {
+  tab = open_tab("/?apartment=12")
+  tab.set_frame_rate(10)
+  tab.point_at(css(".blindfold"), 20.0, 20.0)
+  tab.pointer_down()
+  wait(8s)
+  tab.pointer_up()
+  tab.click("Try again")
+  tab.press("space")
+  expect tab.has_text(role(:status), "Eyes open.")
+}

@@ -59,3 +59,11 @@ test "the count matches a plain tally of where the robot has been" (holds: List<
 
   expect run.cleaning.share().cleaned == tally.count(visits => visits > 0)
 }
+
+test "the trail has each turn, at a rug and then at a wall" {
+  var run = hall_cut_by(:rug)
+  while run.trail.size < 3 { _ = run.tick(false) }
+
+  // It rolls 380 ticks of (46, 46), and then 256 of (-52, 39).
+  expect run.trail.map(at => (at.x, at.y)) == [(2500, 2500), (19_980, 19_980), (6668, 29_964)]
+}
