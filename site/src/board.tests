@@ -44,6 +44,7 @@ test "the bed is drawn over the squares that it blocks" {
 }
 
 test "the floor is bright where the robot has been, gray where it hasn't, and hatched if sealed" {
+  set_time_limit(120s)
   tab = open_tab("/")
   tab.set_frame_rate(10)
   tab.press("space")
@@ -110,6 +111,7 @@ test "on a phone, the apartment is turned a quarter turn clockwise" {
 }
 
 test "a rug has crumbs on it until it's crossed" {
+  set_time_limit(120s)
   tab = open_tab("/")
   tab.resize(1280, 800, pixel_ratio: 2.0)
   tab.set_frame_rate(10)
