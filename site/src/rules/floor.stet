@@ -68,6 +68,8 @@ pub type Ground = bare | rug | stairs | solid
 // This is all that the robot's sensor can tell, so it takes a rug for a drop.
 pub fn Ground.is_dark(self) -> Bool { self is :rug | :stairs }
 
+claim Ground.rug.is_dark() and Ground.stairs.is_dark() and not Ground.bare.is_dark()
+
 pub type Floor { grounds: List<Ground> }
   claim @grounds.size == columns * rows
 

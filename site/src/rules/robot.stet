@@ -13,6 +13,9 @@ const slants: List<(Int, Int)> = [
 pub data Point { x: Int, y: Int }
 
 pub fn Point.square(self) -> Square {
+  claim 0 <= @x - result.x * units_per_square < units_per_square
+  claim 0 <= @y - result.y * units_per_square < units_per_square
+
   Square { x: @x.floor_div(units_per_square), y: @y.floor_div(units_per_square) }
 }
 
@@ -21,6 +24,12 @@ pub data Heading { is_rightward: Bool, is_downward: Bool, slant: Slant = 0 }
 
 // How far one tick moves the robot.
 pub fn Heading.stride(self) -> (Int, Int) {
+  claim if @is_rightward { result.0 > 0 } else { result.0 < 0 }
+  claim if @is_downward { result.1 > 0 } else { result.1 < 0 }
+
+  // It's 65 units long, to within one.
+  claim 64 * 64 < result.0 * result.0 + result.1 * result.1 < 66 * 66
+
   (across, down) = slants[@slant]
   (if @is_rightward { across } else { -across }, if @is_downward { down } else { -down })
 }
@@ -51,6 +60,26 @@ pub fn Robot.step(edit self, floor: Floor, is_covered: Bool) -> Move {
   // It never rolls onto the dark while it can see, and never into a wall or furniture.
   claim if not is_covered and @at != old @at { floor.at(@at.square()) == :bare }
   claim if @at != old @at { floor.fits_robot(@at.square()) }
+
+  // A roll is one stride along its heading. Only tipping into the stairs cuts that short.
+  spec stride = old @heading.stride()
+  spec side = (old self).squares_ahead()[0]
+  claim if result == :rolled { @at.x == old @at.x + stride.0 }
+  claim if result == :rolled {
+    @at.y == old @at.y + (if floor.at(side) == :stairs { 0 } else { stride.1 })
+  }
+
+  // It never skips a square, or cuts across the corner of one that should have turned it.
+  spec is_side_clear = floor.fits_robot(side) and (is_covered or floor.at(side) == :bare)
+  claim (old @at.square()).is_within_one_of(@at.square())
+  claim if result == :rolled { is_side_clear }
+
+  // An edge at its side sends it back across, and any other sends it back up or down.
+  claim if result is :bumped | :shied {
+    (@heading.is_rightward == old @heading.is_rightward) == is_side_clear
+      and (@heading.is_downward != old @heading.is_downward) == is_side_clear
+      and @heading.slant == (old @heading.slant + 1) % slants.size
+  }
 
   if not is_covered and floor.at(@at.square()).is_dark() { return :froze }
 
