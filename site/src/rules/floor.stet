@@ -89,9 +89,13 @@ pub fn Floor.lay(edit self, area: Area, ground: Ground) {
 
 // Whether there's room for the robot to have its middle on this square.
 pub fn Floor.fits_robot(self, middle: Square) -> Bool {
-  claim result == every square: Square {
-    if middle.is_within_one_of(square) { @at(square) != :solid }
-  }
+  claim result == @has_room_at(middle)
 
   middle.footprint().squares().all(square => @at(square) != :solid)
+}
+
+pub spec fn Floor.has_room_at(self, middle: Square) -> Bool {
+  every square: Square {
+    if middle.is_within_one_of(square) { @at(square) != :solid }
+  }
 }

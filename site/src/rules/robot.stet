@@ -137,7 +137,12 @@ pub proof fn rugs_make_no_difference_while_covered(robot: Robot, one: Floor, oth
 }
 
 pub fn Robot.after_step(self, floor: Floor, is_covered: Bool) -> Robot {
+  @stepped(floor, is_covered).0
+}
+
+// The robot after one step, and what it did. A claim can't call `step`, since that edits the robot.
+pub fn Robot.stepped(self, floor: Floor, is_covered: Bool) -> (Robot, Move) {
   var moved = self
-  _ = moved.step(floor, is_covered)
-  moved
+  move = moved.step(floor, is_covered)
+  (moved, move)
 }

@@ -17,17 +17,34 @@ pub type Run {
   pub readonly battery: Int,
   // The dock, and then each point where the robot turned.
   pub readonly trail: List<Point>,
+  // The squares that the robot's middle can get to, of which the first is its dock.
+  spots: ProofOnly<List<Square>>,
 }
   claim 0 <= @battery <= full_battery
+  // Unless it has fallen, the robot is on one of the spots, and no step leads off them.
+  claim @spots.has(@robot.at.square()) or @floor.at(@robot.at.square()) == :stairs
+  claim every spot in @spots { reach.leads_only_to(@floor, spot, @spots) }
+  // The target is the floor and rugs that the brushes touch from those spots.
+  claim every square: Square {
+    @cleaning.target.has(square)
+      == (@floor.at(square) is :bare | :rug
+        and any spot in @spots { spot.is_within_one_of(square) })
+  }
+  // If it fitted at its dock, no part of the robot is ever in a wall or furniture.
+  claim @spots.size > 0
+    and if @floor.has_room_at(@spots[0]) { @floor.has_room_at(@robot.at.square()) }
 
 pub fn Run.new(floor: Floor, dock: Square, heading: Heading) -> Run {
   claim result.cleaning.target == reach.brushed_from(floor, reach.spots_from(floor, dock))
   claim result.cleaning.cleaned.is_empty()
   claim result.robot.at.square() == dock and result.floor == floor
+  claim result.spots == reach.spots_from(floor, dock) and result.robot.heading == heading
+  claim result.battery == full_battery and result.trail == [result.robot.at]
 
   robot = Robot(dock, heading)
-  cleaning = Cleaning(reach.brushed_from(floor, reach.spots_from(floor, dock)))
-  Run { floor, robot, cleaning, battery: full_battery, trail: [robot.at] }
+  spots = reach.spots_from(floor, dock)
+  cleaning = Cleaning(reach.brushed_from(floor, spots))
+  Run { floor, robot, cleaning, battery: full_battery, trail: [robot.at], spots: proof_only(spots) }
 }
 
 pub fn Run.ending(self) -> Ending? {
@@ -46,6 +63,23 @@ pub fn Run.tick(edit self, is_covered: Bool) -> Move? {
   claim (result is none) == (old @ending() is not none)
   claim if result is none { identical(self, old self) } else { @battery == old @battery - 1 }
   claim identical(@floor, old @floor) and identical(@cleaning.target, old @cleaning.target)
+  claim @spots == old @spots
+
+  // The robot takes exactly one step, so all that `Robot.step` claims is true of a tick.
+  claim if result is some(made) { (@robot, made) == (old @robot).stepped(@floor, is_covered) }
+
+  // It never rolls into a wall or furniture, or onto the dark while it can see.
+  claim if @robot.at != old @robot.at {
+    @floor.has_room_at(@robot.at.square())
+      and (is_covered or @floor.at(@robot.at.square()) == :bare)
+  }
+
+  // The trail gains the place of each turn, and nothing else.
+  claim if @robot.heading == old @robot.heading {
+    @trail == old @trail
+  } else {
+    @trail == old @trail + [@robot.at]
+  }
 
   // Only something solid turns a covered robot, and a robot that can see never falls.
   claim if is_covered and @robot.heading != old @robot.heading { result == some(Move.bumped) }
@@ -62,8 +96,18 @@ pub fn Run.tick(edit self, is_covered: Bool) -> Move? {
     @cleaning.is_clean_around(@robot.at.square())
   }
 
+  // No floor that it brushes goes uncounted for having been left out of the target.
+  claim if result is not none and @ending() != :fell {
+    every square: Square {
+      if @robot.at.square().is_within_one_of(square) and @floor.at(square) is :bare | :rug {
+        @cleaning.cleaned.has(square)
+      }
+    }
+  }
+
   if @ending() is not none { return none }
   @battery -= 1
+  proof robot_stays_in_reach(@floor, @spots, @robot, is_covered)
   move = @robot.step(@floor, is_covered)
   if move is :bumped | :shied { @trail.push(@robot.at) }
   if @floor.at(@robot.at.square()) != :stairs { @cleaning.sweep(@robot.at.square()) }
