@@ -1,7 +1,7 @@
 // Divides the floor into rooms, and puts doors between them.
 import random { Rng }
 import ../rules/cleaning { Cleaning }
-import ../rules/floor { Area, columns, rows }
+import ../rules/floor { Area, Square, columns, rows }
 
 // These are in order of size, so the largest room is always the living room.
 pub table Purpose | label: Str {
@@ -21,7 +21,16 @@ pub fn Room.with_doorways(self) -> Area {
 }
 
 pub fn Room.percent_swept(self, cleaning: Cleaning) -> Int {
+  spec target = cleaning.target.count(square => @owns(square))
+  spec cleaned = cleaning.target.count(square => @owns(square) and cleaning.cleaned.has(square))
+  claim if target > 0 { result * target <= 100 * cleaned < (result + 1) * target }
+
   cleaning.share_of(@with_doorways()).percent()
+}
+
+// The claim uses this in place of `with_doorways`, so that a slip in that can't hide from it.
+spec fn Room.owns(self, square: Square) -> Bool {
+  @area.left <= square.x <= @area.right and @area.top <= square.y <= @area.bottom
 }
 
 const narrowest_room = 11
