@@ -4,8 +4,15 @@ import ./controls { BlindfoldButton, HoldArea }
 import ./game
 import ./guide { Guide, Hint }
 import ./report
+import ./rules/records { Records }
+import ./rules/stars
 import ./toolbar { Toolbar }
 import ./verdict { Verdict }
+
+// Whatever notes a best, it notes only a score, which an unfinished run or a fall doesn't have.
+claim before Records.note(_, _, percent) {
+  any stars.score returned some(score) { score == percent }
+}
 
 view Page() {
   <main

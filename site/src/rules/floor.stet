@@ -84,7 +84,18 @@ pub fn Floor.at(self, square: Square) -> Ground {
 pub fn Floor.lay(edit self, area: Area, ground: Ground) {
   require 0 <= area.left and area.right <= columns and 0 <= area.top and area.bottom <= rows
 
-  for square in area.squares() { @grounds[square.y * columns + square.x] = ground }
+  claim every square: Square {
+    @at(square) == if area.has(square) { ground } else { (old self).at(square) }
+  }
+
+  squares = area.squares()
+  for done, square in squares {
+    invariant every other: Square {
+      @at(other) == if squares[..done].has(other) { ground } else { (old self).at(other) }
+    }
+
+    @grounds[square.y * columns + square.x] = ground
+  }
 }
 
 // Whether there's room for the robot to have its middle on this square.

@@ -3,6 +3,8 @@ import ./floor { Area, Floor, Square, columns, rows }
 
 // Whether the robot can have its middle here, and not be in a wall or down the stairs.
 pub fn can_stand(floor: Floor, middle: Square) -> Bool {
+  claim result == (floor.has_room_at(middle) and floor.at(middle) is :bare | :rug)
+
   floor.fits_robot(middle) and floor.at(middle) != :stairs
 }
 

@@ -48,6 +48,17 @@ pub fn Run.new(floor: Floor, dock: Square, heading: Heading) -> Run {
 }
 
 pub fn Run.ending(self) -> Ending? {
+  spec has_fallen = @floor.at(@robot.at.square()) == :stairs
+  spec has_dust = any square in @cleaning.target { not @cleaning.cleaned.has(square) }
+  claim (result == :fell) == has_fallen
+  claim (result == :spotless) == (not has_fallen and not has_dust)
+  claim (result is none) == (not has_fallen and has_dust and @battery > 0)
+
+  proof pigeonhole(@cleaning.cleaned.keys(), square => square, @cleaning.target.keys())
+  proof if not has_dust {
+    pigeonhole(@cleaning.target.keys(), square => square, @cleaning.cleaned.keys())
+  }
+
   if @floor.at(@robot.at.square()) == :stairs { return :fell }
   if @cleaning.cleaned.size == @cleaning.target.size { return :spotless }
   if @battery == 0 { return :drained }
@@ -56,7 +67,11 @@ pub fn Run.ending(self) -> Ending? {
 
 pub fn Run.is_on_rug(self) -> Bool { @floor.at(@robot.at.square()) == :rug }
 
-pub fn Run.seconds_left(self) -> Int { @battery.ceil_div(ticks_per_second) }
+pub fn Run.seconds_left(self) -> Int {
+  claim (result - 1) * ticks_per_second < @battery <= result * ticks_per_second
+
+  @battery.ceil_div(ticks_per_second)
+}
 
 // Plays one tick. Gives none, and changes nothing, once the run has ended.
 pub fn Run.tick(edit self, is_covered: Bool) -> Move? {
