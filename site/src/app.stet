@@ -3,11 +3,14 @@ import ./board { Board }
 import ./controls { BlindfoldButton, HoldArea }
 import ./game
 import ./guide { Guide, Hint }
+import ./picture/labels { CanvasTags, Tags }
 import ./report
 import ./rules/records { Records }
 import ./rules/stars
 import ./toolbar { Toolbar }
 import ./verdict { Verdict }
+
+with Tags = CanvasTags {}
 
 // Whatever notes a best, it notes only a score, which an unfinished run or a fall doesn't have.
 claim before Records.note(_, _, percent) {

@@ -8,23 +8,37 @@ import ../rules/robot { Point }
 import ./shapes { Pen, box, in_squares, middle_of, placed }
 import ./vacuum { cloth, ink }
 
+// Some words on a colored pill, which is `lift` squares above the point that it's about.
+pub data Tag { words: Text, at: (F64, F64), color: Text = ink, lift: F64 = 0.0 }
+
+// A canvas keeps only pixels, so tags go through a port, where a test can read them.
+pub port Tags {
+  draw(pen: Pen, tag: Tag)
+}
+
+pub data CanvasTags {}
+
+pub CanvasTags is Tags {
+  fn draw(self, pen: Pen, tag: Tag) { draw_tag(pen, tag) }
+}
+
 pub fn draw_room_shares(pen: Pen, rooms: [Room], cleaning: Cleaning) {
   for room in rooms {
     words = "{room.purpose.label} {room.percent_swept(cleaning)}%"
-    draw_tag(pen, ink, words, middle_of(room.area))
+    Tags.draw(pen, Tag { words, at: middle_of(room.area) })
   }
 }
 
 // The stairs are pointed out before the run. During it, the player has to remember them.
 pub fn point_out_stairs(pen: Pen, apartment: Apartment) {
   for stairwell in apartment.stairwells {
-    draw_tag(pen, cloth, "Stairs!", middle_of(stairwell), lift: 2.2)
+    Tags.draw(pen, Tag { words: "Stairs!", at: middle_of(stairwell), color: cloth, lift: 2.2 })
   }
 }
 
 pub fn point_out_a_rug(pen: Pen, apartment: Apartment) {
   door = apartment.doors.min_by(distance_from_middle) else return
-  draw_tag(pen, ink, "Hold to cross a rug", middle_of(door), lift: 2.2)
+  Tags.draw(pen, Tag { words: "Hold to cross a rug", at: middle_of(door), lift: 2.2 })
 }
 
 fn distance_from_middle(area: Area) -> Int {
@@ -32,10 +46,12 @@ fn distance_from_middle(area: Area) -> Int {
 }
 
 pub fn draw_speech(pen: Pen, words: Str, robot: Point) {
-  draw_tag(pen, ink, words, in_squares(robot), lift: 2.0)
+  Tags.draw(pen, Tag { words, at: in_squares(robot), lift: 2.0 })
 }
 
-fn draw_tag(pen: Pen, color: Str, words: Str, at: (F64, F64), lift: F64 = 0.0) {
+fn draw_tag(pen: Pen, tag: Tag) {
+  Tag { words, at, color, lift } = tag
+
   // A tag stays upright when the apartment is turned, and stays legible when it's small.
   transform = pen.get_transform()
   pixels_per_square = transform.a.hypot(transform.b) / window.device_pixel_ratio

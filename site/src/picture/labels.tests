@@ -1,0 +1,79 @@
+import test_tabs { TestColor, open_tab, wait }
+import ../helpers { color_at }
+
+with test_tabs
+
+type UndrawnTags {}
+
+UndrawnTags is Tags {
+  fn draw(self, _pen: Pen, _tag: Tag) {}
+}
+
+// What the board is writing now, and where. Any wait draws several frames, so repeats are dropped.
+fn next_tags() -> List<(Text, (F64, F64))> {
+  earlier = Tags.draw.calls.size
+  wait(100ms)
+  var tags = List<(Text, (F64, F64))>()
+  for call in Tags.draw.calls[earlier..] {
+    tag = (call.args.tag.words, call.args.tag.at)
+    if not tags.has(tag) { tags.push(tag) }
+  }
+
+  tags
+}
+
+fn next_words() -> List<Text> { next_tags().map(tag => tag.0) }
+
+test "when the battery dies, each room has its share written on it" with Tags = UndrawnTags {} {
+  set_time_limit(180s)
+  tab = open_tab("/?apartment=17")
+  tab.set_frame_rate(10)
+  tab.key_down("space")
+  wait(25s)
+  tab.key_up("space")
+  wait(49s)
+  expect next_tags() == []
+  wait(3s)
+  expect tab.is_visible("The battery is flat")
+
+  // The robot has swept 263 of 304 squares, 110 of 176, and 101 of 138.
+  expect next_tags() == [
+    ("Living room 86%", (13.5, 8.0)),
+    ("Bedroom 0%", (37.0, 23.5)),
+    ("Kitchen 0%", (37.0, 8.0)),
+    ("Study 62%", (19.5, 23.5)),
+    ("Bathroom 73%", (6.5, 23.5)),
+  ]
+}
+
+test "the shares are written after a fall too, until the next try" with Tags = UndrawnTags {} {
+  set_time_limit(120s)
+  tab = open_tab("/?apartment=5")
+  tab.set_frame_rate(10)
+  tab.key_down("space")
+  wait(9s)
+  expect tab.is_visible("Those were the stairs")
+
+  // The robot has swept 57 of 323 squares, 65 of 226, and 40 of 209.
+  expect next_words()
+    == ["Living room 17%", "Bedroom 28%", "Kitchen 19%", "Study 0%", "Bathroom 0%"]
+  tab.key_up("space")
+  tab.click("Try again")
+  expect next_words() == ["Stairs!", "Stairs!", "Stairs!"]
+}
+
+const pill = TestColor { r: 50, g: 43, b: 77, a: 255 }
+
+test "each room's share reaches the canvas, as light letters on a dark pill" {
+  set_time_limit(120s)
+  tab = open_tab("/?apartment=12")
+  tab.set_frame_rate(10)
+  tab.key_down("space")
+  wait(9s)
+  for room in Apartment(12).rooms {
+    (x, y) = middle_of(room.area)
+    across = List.filled_by(20, i => x - 2.0 + 0.2 * F64(i))
+    expect across.all(at => color_at(tab, at, y - 0.5) == pill)
+    expect 3 <= across.count(at => color_at(tab, at, y).r > 150) <= 17
+  }
+}
