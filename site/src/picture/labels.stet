@@ -62,9 +62,18 @@ fn draw_tag(pen: Pen, tag: Tag) {
     pen.font = "bold 16px ui-rounded, Arial, sans-serif"
     pen.text_align = :center
     width = pen.measure_text(words).width + 22.0
+    slide_into_view(pen, width / 2.0 + 2.0)
     box(pen, "white", -width / 2.0 - 2.0, -16.0, width + 4.0, 32.0, radius: 16.0)
     box(pen, color, -width / 2.0, -14.0, width, 28.0, radius: 14.0)
     pen.fill_style = "white"
     pen.fill_text(words, 0, 5.5)
   })
+}
+
+// Moves an upright pen sideways, if it's nearer than `margin` to the canvas's left or right edge.
+fn slide_into_view(pen: Pen, margin: F64) {
+  transform = pen.get_transform()
+  to_left = transform.e / transform.a
+  to_right = (F64(pen.canvas.width) - transform.e) / transform.a
+  pen.translate(max(0.0, margin - to_left) - max(0.0, margin - to_right), 0)
 }

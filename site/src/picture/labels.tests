@@ -1,4 +1,5 @@
-import test_tabs { TestColor, open_tab, wait }
+import test_tabs { TestColor, css, open_tab, wait }
+import ../generator/apartment { Number }
 import ../helpers { color_at }
 
 with test_tabs
@@ -76,4 +77,21 @@ test "each room's share reaches the canvas, as light letters on a dark pill" {
     expect across.all(at => color_at(tab, at, y - 0.5) == pill)
     expect 3 <= across.count(at => color_at(tab, at, y).r > 150) <= 17
   }
+}
+
+test "on a small phone, a narrow room's share isn't cut off at either side of the board" {
+  set_time_limit(120s)
+
+  // The board is turned, which puts one of these living rooms on the left and one on the right.
+  (number, edge, inside) = each((Number(4), 0.05, 1.5), (Number(20), 31.95, 30.5))
+  tab = open_tab("/?apartment={number}")
+  tab.resize(360, 640, pixel_ratio: 2.0)
+  tab.set_frame_rate(10)
+  tab.key_down("space")
+  wait(10s)
+  scale = tab.bounding_box(css("canvas")).width / 32.0
+  (middle, _) = middle_of(Apartment(number).rooms[0].area)
+  above_the_letters = (middle - 0.9) * scale
+  expect tab.color_at(css("canvas"), inside * scale, above_the_letters) == pill
+  expect tab.color_at(css("canvas"), edge * scale, above_the_letters) != pill
 }
