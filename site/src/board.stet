@@ -39,7 +39,7 @@ fn draw(pen: Pen, scene: Scene, scenery: Scenery) {
   square = game.run.robot.at.square()
   match game.apartment.stairwells.first_where(stairwell => stairwell.has(square)) {
     some(stairwell) => scene.draw_tumble(pen, game.run, stairwell)
-    none => scene.draw_robot(pen, game.run, game.is_covered, game.ticks_due)
+    none => scene.draw_robot(pen, game.run, game.is_covered, game.pace.leftover)
   }
 
   if game.phase == :ready { labels.point_out_stairs(pen, game.apartment) }

@@ -2,10 +2,10 @@
 import router
 import storage
 import ./generator/apartment { Apartment, Number, all_numbers }
+import ./rules/pace { Pace }
 import ./rules/records { Records }
 import ./rules/stars
 import ./sound
-import ./rules/run as rules { ticks_per_second }
 
 pub type Phase = ready | rolling | paused | over
 
@@ -19,9 +19,7 @@ pub var number = first_number()
 pub var apartment = Apartment(@number)
 pub var run = @apartment.start_run()
 pub var phase = Phase.ready
-
-// The part of a tick that has passed, and is still to be played.
-pub var ticks_due = 0.0
+pub var pace = Pace()
 var holders = Set<Holder>()
 
 pub live is_covered = not @holders.is_empty() and @phase == :rolling
@@ -67,7 +65,7 @@ pub fn toggle_pause() {
 pub fn restart() {
   @run = @apartment.start_run()
   @phase = :ready
-  @ticks_due = 0.0
+  @pace = Pace()
   @holders = Set()
 }
 
@@ -79,27 +77,22 @@ task pause_when_away {
   }
 }
 
-// After a longer gap than this between frames, the robot doesn't leap ahead unseen.
-const longest_frame_ms = 100.0
-
 task roll {
   run while @phase == :rolling
 
   var last_frame = await Window.next_frame()
   while @run.ending() is none {
     now = await Window.next_frame()
-    @ticks_due += min(now - last_frame, longest_frame_ms) * F64(ticks_per_second) / 1000.0
+    play(@pace.advance(now - last_frame))
     last_frame = now
-    play_due_ticks()
   }
 
   finish()
 }
 
-fn play_due_ticks() {
+fn play(ticks: Int) {
   stars_before = @stars_earned
-  while @ticks_due >= 1.0 {
-    @ticks_due -= 1.0
+  for _ in 0..ticks {
     move = @run.tick(@is_covered)
     if move == :bumped { sound.bump() }
     if move == :shied { sound.squeak() }
