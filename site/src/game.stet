@@ -22,6 +22,10 @@ pub var phase = Phase.ready
 pub var pace = Pace()
 var holders = Set<Holder>()
 
+// Every page test checks these after each event.
+tested claim (@phase == :over) == (@run.ending() is not none)
+tested claim @run.trail[0].square() == @apartment.dock
+
 pub live is_covered = not @holders.is_empty() and @phase == :rolling
 pub live is_frozen = @phase == :rolling and not @is_covered and @run.is_on_rug()
 pub live stars_earned = stars.so_far(@run)

@@ -47,3 +47,21 @@ test "after a fall, a key that's still being pressed doesn't dismiss the verdict
   expect tab.has_text(role(:status), "to start")
   expect tab.texts(css(".battery b, .total strong")) == ["0%", "75 s"]
 }
+
+test "runs that end together in three tabs lose no best, and lower none" {
+  set_time_limit(300s)
+  tabs = [1, 2, 3].map(number => open_tab("/?apartment={number}"))
+  for tab in tabs {
+    tab.set_frame_rate(10)
+    tab.press("space")
+  }
+
+  // While they play, a fourth tab saves a best that's lower than theirs will be, and a higher one.
+  wait(1s)
+  tabs[0].store(:local, "records", `{"bests":[[1,10],[3,80]]}`)
+  wait(75s)
+  for (number, best) in [(1, 27), (2, 28), (3, 80)] {
+    tabs[0].visit("/?apartment={number}")
+    expect tabs[0].is_visible("Best {best}%")
+  }
+}
