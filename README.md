@@ -16,21 +16,32 @@ It's written in Stet, whose pages are experimental. It has been tried only in Ch
 
 ## The rules that it keeps
 
-These are proved, for any floor plan. The proofs say nothing about coordinates so large that they overflow.
+These are proved, for any floor plan and any presses.
 
-- **A square counts once.** The cleaned squares are a set within the target. A sweep adds exactly the target's squares among the nine under the robot, and going over clean floor doesn't raise the count. Each tick sweeps, unless the robot has fallen.
+- **A square counts once.** The cleaned squares are a set within the target. Each tick cleans exactly the floor and rugs among the nine squares under the robot, unless it has fallen, and going over clean floor doesn't raise the count.
 - **The robot turns at a dark edge only while its sensor is uncovered.** Covered, it turns only at walls and furniture, and moves just as it would with no rugs there. Uncovered, it never rolls onto anything dark, so it never falls. It never rolls into a wall or furniture.
-- **Sealed floor is left out of the target.** The target is exactly the floor and rugs that the brushes touch from places where the robot fits, and that are joined to its dock by more such places, with no stairs on the way. Unless it falls, the robot never leaves those places. So a gap that's too narrow seals floor off, and so can a stairwell. This doesn't promise that some series of bounces gets to every square.
-- A percent is rounded down, and is 100 only when nothing is left. Each tick uses the battery, nothing changes once a run has ended, and noting a score never lowers a best.
+- **Sealed floor is left out of the target.** The target is exactly the floor and rugs that the brushes touch from the dock, and from places where the robot fits that are joined to the dock by more such places, with no stairs on the way. Unless it falls, the robot is on one of those places all through a run. So a gap that's too narrow seals floor off, and so can a stairwell. This doesn't promise that some series of bounces gets to every square.
+- **Each tick is one step.** The robot rolls, turns on the spot, or is frozen on a rug. A roll goes the way that it's heading, by 0.065 of a square to within 0.001, and only tipping into the stairs cuts it short. An edge at its side sends it back across, and any other sends it back up or down. The trail is the dock and the place of each turn.
+- **The shares are right,** for the whole floor and for each room. A share counts the target's squares there, and those of them that are clean. Its percent is rounded down, and is 100 exactly when no dust is left there.
+- **A run ends** exactly when the robot falls, no dust is left or the battery is flat, and then nothing changes. Each tick uses the battery.
+- **Only a finished run that didn't fall has a score,** which is its percent. Stars come at 45%, 60% and 75%. The page notes nothing but a score as a best, and noting one never lowers a best.
+- **Any screen plays at the same speed,** from 10 frames a second up. Each 10 ms is a tick, and what's left of a frame is carried over, to within a trillionth of a tick. A longer gap counts as a tenth of a second, so a slower screen slows the game.
+
+The proofs stop at site/src/rules, apart from a room's percent and what's noted as a best. That last one relies on Stet's experimental model of a page. They don't cover making an apartment, which button state, frame time or apartment number the page passes to the rules, or what it draws. They say nothing about a call that panics, as one would for coordinates so large that they overflow.
 
 These are only tested:
 
-- In each of the 99 apartments, every room can be reached, the rooms add up to the whole, and the stairs are near a rug but at least two squares from any. The first three seconds are safe. Never pressing earns no star, and a player with exact timing can earn three.
-- Which way the robot bounces, and that the dots match where it then goes.
-- Counting each room's share, the stars, and saving.
+- Each of the 99 numbers gives the apartment that it always has: every square, the rooms, the furniture and the start. On the page itself, each link is checked by the size of its target.
+- In each apartment, the robot fits at its dock, every room can be reached, the rooms add up to the whole, and the stairs are near a rug but at least two squares from any. The first three seconds are safe. Never pressing earns no star, and a player with exact timing can earn three.
+- The dots match where the robot then goes.
+- The page keeps time at 60 and 144 frames a second, across long gaps, and when its tab is hidden. A test's browser gives frame times in whole milliseconds, so fractions of one are tried only on the rules.
+- The closing picture has each room's name and share in the middle of that room, and a narrow room's stays on the board on a small phone. The tests read the words on their way to the canvas. On the canvas they check only that there are letters.
+- Saving, including from several tabs.
 - The keys, the pointer and touch, the figures on the page, the layout on six sizes of screen, and sample pixels of the board.
 
-The words on the canvas and the robot's own picture were only looked at. Nobody has listened to the sounds.
+These are checked at run time: the generator throws away any draft that has a room mostly out of reach or an unsafe start, and it can't lay anything outside the grid.
+
+The robot's own picture and its cry on a rug were only looked at. Nobody has listened to the sounds.
 
 ## The code
 
@@ -38,6 +49,6 @@ The words on the canvas and the robot's own picture were only looked at. Nobody 
     stet prove --thorough
     stet test --thorough --scripts    # the page tests need Chromium
 
-In site/src, rules/ has the rules and their claims, generator/ makes the apartments, and picture/ draws them. game.stet has the state, and the files beside it are the views and the sound. A change to the generator can change which apartment a number gives, and so what saved bests and links refer to.
+In site/src, rules/ has the rules and their claims, generator/ makes the apartments, and picture/ draws them. game.stet has the state, and the files beside it are the views and the sound. A change to the generator can change which apartment a number gives, and so what saved bests and links refer to. links.tests fails if it does.
 
 The page uses Stet's look, icons, data table, dialog, tooltips and shortcuts. The one button doesn't use widgets/shortcuts, which hears a key go down but not come up.
