@@ -24,6 +24,7 @@ pub fn Room.percent_swept(self, cleaning: Cleaning) -> Int {
   spec target = cleaning.target.count(square => @owns(square))
   spec cleaned = cleaning.target.count(square => @owns(square) and cleaning.cleaned.has(square))
   claim if target > 0 { result * target <= 100 * cleaned < (result + 1) * target }
+  claim (result == 100) == (cleaned == target)
 
   cleaning.share_of(@with_doorways()).percent()
 }

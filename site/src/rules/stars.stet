@@ -13,6 +13,7 @@ pub fn for_percent(percent: Int) -> Int {
 // A fall loses them all.
 pub fn so_far(run: Run) -> Int {
   claim if run.ending() == :fell { result == 0 }
+  claim if run.ending() is none { result == for_percent(run.cleaning.share().percent()) }
 
   // The stars that a run ends with are those that its score earns on record.
   claim if score(run) is some(percent) { result == for_percent(percent) }
