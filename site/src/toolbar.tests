@@ -47,3 +47,12 @@ test "a pointer that's down when the run ends doesn't hold the button in the nex
   tab.press("space")
   expect tab.has_text(role(:status), "Eyes open.")
 }
+
+test "P leaves the run paused, even if it's held until it repeats" {
+  tab = open_tab("/")
+  tab.press("space")
+  tab.key_down("p")
+  tab.key_repeat("p")
+  tab.key_up("p")
+  expect tab.has_text(role(:status), "Paused.")
+}
