@@ -56,3 +56,14 @@ test "P leaves the run paused, even if it's held until it repeats" {
   tab.key_up("p")
   expect tab.has_text(role(:status), "Paused.")
 }
+
+test "whichever key is held, its repeats change nothing" {
+  tab = open_tab("/")
+  for earlier in ["space", "p"][..each(0..=2)] { tab.press(earlier) }
+  keys = commands.map(command => "{command.keys}") + ["space"]
+  key = keys[each(0..keys.size)]
+  tab.key_down(key)
+  pressed = tab.screen()
+  tab.key_repeat(key)
+  expect tab.screen() == pressed
+}
