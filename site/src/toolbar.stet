@@ -17,6 +17,7 @@ const commands: List<Command<Choice>> = [
 var listener = shortcuts.Listener()
 
 pub fn press_key(event: KeyEvent) {
+  if event.repeat { return }
   match @listener.press(event, commands) else return {
     :pause => game.toggle_pause()
     :restart => game.restart()
