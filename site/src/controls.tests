@@ -60,3 +60,11 @@ test "leaving the tab pauses the run, and lets go of the button" {
   tab.click(button)
   expect tab.has_text(role(:status), "Eyes open.")
 }
+
+test "Space that's held through a pause still covers the sensor" {
+  tab = open_tab("/")
+  tab.key_down("space")
+  tab.click("Pause")
+  tab.click("Pause")
+  expect is_covered(tab)
+}
