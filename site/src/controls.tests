@@ -1,4 +1,5 @@
 import test_tabs { BrowserTab, css, open_blank_tab, open_tab, role, wait }
+import ./generator/apartment { Apartment }
 
 with test_tabs
 
@@ -67,4 +68,64 @@ test "Space that's held through a pause still covers the sensor" {
   tab.click("Pause")
   tab.click("Pause")
   expect is_covered(tab)
+}
+
+// A hand presses if it's up, and lets go if it's down.
+type Hand = space | finger
+type Step = move(Hand) | pause | start_over | leave_tab
+type Steps = List<Step> where it.size <= 14
+
+fn perform(tab: BrowserTab, step: Step, edit down: Set<Hand>) {
+  match step {
+    :move(hand) if down.has(hand) => {
+      _ = down.swap_remove(hand)
+      if hand == :space { tab.key_up("space") } else { tab.finger_up() }
+    }
+    :move(hand) => {
+      down.add(hand)
+      if hand == :space { tab.key_down("space") } else { tab.finger_down(css("canvas"), 9.0, 9.0) }
+    }
+    :pause => tab.press("p")
+    :start_over => tab.press("r")
+    :leave_tab => {
+      tab.hide()
+      tab.show()
+    }
+  }
+}
+
+test "whatever the player does, the robot is covered just while the button is held" (steps: Steps) {
+  set_time_limit(300s)
+  tab = open_tab("/?apartment=20")
+  tab.set_frame_rate(10)
+  start = Apartment(20).start_run()
+
+  // A hand that's down stops holding if the player starts over or goes away.
+  var down = Set<Hand>(), holding = Set<Hand>(), phase = game.Phase.ready, run = copy start
+  for step in steps {
+    perform(tab, step, edit down)
+    match step {
+      :move(hand) if down.has(hand) => {
+        holding.add(hand)
+        phase = :rolling
+      }
+      :move(hand) => _ = holding.swap_remove(hand)
+      :pause if phase == :paused => phase = :rolling
+      :pause | :leave_tab => if phase == :rolling { phase = :paused }
+      :start_over => (phase, run) = (:ready, copy start)
+    }
+
+    if step is :start_over | :leave_tab { holding = Set() }
+    is_held = phase == :rolling and not holding.is_empty()
+    expect is_covered(tab) == is_held
+
+    // The test plays the run alongside the page.
+    wait(400ms)
+    if phase == :rolling {
+      for _ in 0..40 { _ = run.tick(is_held) }
+    }
+
+    expect tab.texts(css(".total p span")) == ["{run.cleaning.cleaned.size} of 1,058 squares"]
+    if run.ending() is not none { break }
+  }
 }
