@@ -11,7 +11,7 @@ pub view Directory() {
   <button
     aria-haspopup="dialog"
     on.click={
-      game.pause()
+      game.step_away()
       @is_open = true
     }
   >

@@ -57,13 +57,18 @@ pub fn press(take holder: Holder) {
 // Returns whether this was holding the button.
 pub fn release(holder: Holder) -> Bool { @holders.swap_remove(holder) }
 
-pub fn pause() {
+// A key that's let go somewhere else may never be reported, which would leave the robot blind.
+pub fn step_away() {
   @holders = Set()
   if @phase == :rolling { @phase = :paused }
 }
 
 pub fn toggle_pause() {
-  if @phase == :paused { @phase = :rolling } else { pause() }
+  match @phase {
+    :rolling => @phase = :paused
+    :paused => @phase = :rolling
+    :ready | :over => {}
+  }
 }
 
 pub fn restart() {
@@ -73,11 +78,10 @@ pub fn restart() {
   @holders = Set()
 }
 
-// A key that's let go in another window is never reported, which would leave the robot blind.
 task pause_when_away {
   loop {
     await Window.wait_for(["blur", "visibilitychange"])
-    pause()
+    step_away()
   }
 }
 
