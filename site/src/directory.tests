@@ -39,3 +39,16 @@ test "a returning player starts at the first apartment that has no star" {
   tab.click("Apartment 3")
   expect tab.texts(css(".door > span"))[..4] == ["★★★", "★☆☆", "☆☆☆", "☆☆☆"]
 }
+
+test "opening the list with Space held doesn't pick an apartment, but a fresh press does" {
+  tab = open_tab("/")
+  tab.set_frame_rate(10)
+  tab.key_down("space")
+  wait(2s)
+  tab.click("Apartment 1")
+  tab.key_repeat("space")
+  tab.key_up("space")
+  expect tab.texts(css(".battery b")) == ["73 s"] and tab.is_visible("Pick an apartment")
+  tab.press_in("Number 8, 0 stars", "space")
+  expect tab.is_visible("Apartment 8")
+}
