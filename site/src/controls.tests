@@ -72,7 +72,7 @@ test "Space that's held through a pause still covers the sensor" {
 
 // A hand presses if it's up, and lets go if it's down.
 type Hand = space | finger
-type Step = move(Hand) | pause | start_over | leave_tab
+type Step = move(Hand) | pause | start_over | leave_tab | look_at_list
 type Steps = List<Step> where it.size <= 14
 
 fn perform(tab: BrowserTab, step: Step, edit down: Set<Hand>) {
@@ -91,10 +91,16 @@ fn perform(tab: BrowserTab, step: Step, edit down: Set<Hand>) {
       tab.hide()
       tab.show()
     }
+    :look_at_list => {
+      tab.click("Apartment 20")
+      if down.has(:space) { tab.key_repeat("space") }
+      for hand in copy down { perform(tab, :move(hand), edit down) }
+      tab.press("escape")
+    }
   }
 }
 
-test "whatever the player does, the robot is covered just while the button is held" (steps: Steps) {
+test "the robot is covered just while the button is held, and only R loses a run" (steps: Steps) {
   set_time_limit(300s)
   tab = open_tab("/?apartment=20")
   tab.set_frame_rate(10)
@@ -111,11 +117,11 @@ test "whatever the player does, the robot is covered just while the button is he
       }
       :move(hand) => _ = holding.swap_remove(hand)
       :pause if phase == :paused => phase = :rolling
-      :pause | :leave_tab => if phase == :rolling { phase = :paused }
+      :pause | :leave_tab | :look_at_list => if phase == :rolling { phase = :paused }
       :start_over => (phase, run) = (:ready, copy start)
     }
 
-    if step is :start_over | :leave_tab { holding = Set() }
+    if step is :start_over | :leave_tab | :look_at_list { holding = Set() }
     is_held = phase == :rolling and not holding.is_empty()
     expect is_covered(tab) == is_held
 
