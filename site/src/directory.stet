@@ -19,7 +19,13 @@ pub view Directory() {
     <Icon name={icons.chevron_down}/>
   </button>
   if @is_open {
-    <dialog.Dialog class="directory" aria-label="Apartments" on.close={@is_open = false}>
+    // Space may still be down from play, and its repeats would press the door that has the focus.
+    <dialog.Dialog
+      class="directory"
+      aria-label="Apartments"
+      on.keydown={if event.key == " " and event.repeat { event.prevent_default() }}
+      on.close={@is_open = false}
+    >
       <header>
         <hgroup><h2>"Pick an apartment"</h2><p>"The first few have the fewest stairs."</p></hgroup>
         <button on.click={@is_open = false}>"Close"</button>
