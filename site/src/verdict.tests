@@ -65,3 +65,27 @@ test "runs that end together in three tabs lose no best, and lower none" {
     expect tabs[0].is_visible("Best {best}%")
   }
 }
+
+test "on a short phone, the next try starts with the top of the board in view" {
+  set_time_limit(120s)
+  tab = open_tab("/?apartment=20")
+  tab.resize(375, 553)
+  tab.set_frame_rate(10)
+  tab.key_down("space")
+  wait(5s)
+  tab.click("Try again")
+  expect tab.bounding_box(css("canvas")).y >= 0.0
+}
+
+test "a tap of Space that comes just after the end doesn't scroll the board away" {
+  set_time_limit(120s)
+  tab = open_tab("/?apartment=20")
+  tab.resize(700, 900)
+  tab.set_frame_rate(10)
+  tab.key_down("space")
+  wait(3.6s)
+  tab.key_up("space")
+  tab.press("space")
+  wait(2s)
+  expect tab.bounding_box(css("canvas")).y >= 0.0
+}
