@@ -82,3 +82,26 @@ test "the whole board and the button are in view on any screen" {
     }
   }
 }
+
+test "on any screen, Space never scrolls, and each new run has its board and battery in view" {
+  set_time_limit(180s)
+  (width, height) = each((375, 553), (360, 640), (700, 900), (568, 320), (844, 390), (1280, 600))
+  tab = open_tab("/?apartment=20")
+  tab.resize(width, height)
+  tab.set_frame_rate(10)
+  for way_on in ["r", "Try again", "Next apartment"] {
+    tab.key_down("space")
+    wait(3.6s)
+    tab.key_up("space")
+    at_the_end = tab.bounding_box(css("canvas"))
+    tab.press("space")
+    wait(1s)
+    expect tab.bounding_box(css("canvas")) == at_the_end
+
+    tab.scroll_by(css(".verdict"), 0.0, 1000.0)
+    if way_on == "r" { tab.press(way_on) } else { tab.click(way_on) }
+    for bounds in tab.bounding_boxes(css("canvas, .battery")) {
+      expect bounds.y.round() >= 0.0 and bounds.y + bounds.height <= F64(height)
+    }
+  }
+}
