@@ -29,7 +29,7 @@ view Page() {
     </header>
     <div class="stage"><HoldArea><Board/></HoldArea></div>
     <aside>
-      <div class="panel gauges"><report.Total/><report.Battery/></div>
+      <div id="gauges" class="panel gauges"><report.Total/><report.Battery/></div>
       <report.Rooms/>
       if game.run.ending() is some(ending) {
         <Verdict ending={ending}/>

@@ -76,6 +76,9 @@ pub fn restart() {
   @phase = :ready
   @pace = Pace()
   @holders = Set()
+
+  // A small screen has to scroll down to the verdict. The gauges are at the top of the board.
+  Window.scroll_into_view("gauges")
 }
 
 task pause_when_away {

@@ -13,7 +13,14 @@ pub view Verdict(ending: Ending) {
     @is_settled = true
   }
 
-  <section class="panel verdict" tabindex="-1" autofocus aria-labelledby="verdict">
+  // Space may still be tapping too, which would scroll the trail out of view.
+  <section
+    class="panel verdict"
+    tabindex="-1"
+    autofocus
+    aria-labelledby="verdict"
+    on.keydown.space={if event.target_is_self { event.prevent_default() }}
+  >
     <Stars earned={game.stars_earned}/>
     <h2 id="verdict">{headline(ending)}</h2>
     <p>{remark(stars.score(game.run))}</p>
