@@ -1,0 +1,85 @@
+"""Drives the built site in Chromium, for what a page test can't do to a browser or hear from it."""
+import contextlib
+import functools
+import http.server
+import json
+import os
+import shutil
+import subprocess
+import sys
+import tempfile
+import threading
+import time
+
+
+def skip(reason):
+    with open(os.environ["SKIP_FILE"], "w") as file:
+        file.write(reason)
+    sys.exit(0)
+
+
+def wait_until(what, condition, seconds=60):
+    deadline = time.monotonic() + seconds
+    while not condition():
+        assert time.monotonic() < deadline, f"gave up waiting until {what}"
+        time.sleep(0.1)
+
+
+class Tab:
+    def __init__(self, browser, site):
+        self.browser, self.site, self.calls, self.session = browser, site, 0, {}
+        target = self.call("Target.createTarget", url="about:blank")
+        self.session = self.call("Target.attachToTarget", **target, flatten=True)
+
+    def call(self, method, **params):
+        """Calls a method of the DevTools protocol, whose messages each end with a zero byte."""
+        self.calls += 1
+        request = {"id": self.calls, "method": method, "params": params, **self.session}
+        self.browser.stdin.write(json.dumps(request).encode() + b"\0")
+        self.browser.stdin.flush()
+        while True:
+            message = bytearray()
+            while (byte := self.browser.stdout.read(1)) != b"\0":
+                assert byte, "Chromium has stopped"
+                message += byte
+            reply = json.loads(message)
+            if reply.get("id") == self.calls:
+                assert "result" in reply, reply
+                return reply["result"]
+
+    def evaluate(self, javascript):
+        answer = self.call("Runtime.evaluate", expression=javascript, awaitPromise=True)
+        assert "exceptionDetails" not in answer, answer
+        return answer["result"].get("value")
+
+    def wait_for(self, javascript):
+        wait_until(javascript, lambda: self.evaluate(f"Boolean({javascript})"))
+
+    def visit(self, address, width, height):
+        self.call("Emulation.setDeviceMetricsOverride",
+                  width=width, height=height, deviceScaleFactor=1, mobile=False)
+        self.call("Page.navigate", url=self.site + address)
+        self.wait_for("document.querySelector('canvas[width]')")
+
+    def key_down(self, key):
+        self.call("Input.dispatchKeyEvent", type="keyDown", key=key, text=key)
+
+
+class QuietFiles(http.server.SimpleHTTPRequestHandler):
+    def log_message(self, *_):
+        pass
+
+
+@contextlib.contextmanager
+def open_tab(*flags):
+    program = os.environ.get("CHROME_PATH") or shutil.which("chromium") or skip("no Chromium")
+    files = functools.partial(QuietFiles, directory=os.environ["SITE"])
+    server = http.server.ThreadingHTTPServer(("127.0.0.1", 0), files)
+    threading.Thread(target=server.serve_forever, daemon=True).start()
+    with tempfile.TemporaryDirectory(ignore_cleanup_errors=True) as profile:
+        # Chromium talks on descriptors 3 and 4, and quits when they're closed.
+        command = ["sh", "-c", 'exec "$@" 3<&0 4>&1 >/dev/null 2>&1', "sh", program,
+                   "--headless", "--no-sandbox", "--disable-background-networking",
+                   "--remote-debugging-pipe", f"--user-data-dir={profile}", *flags]
+        with subprocess.Popen(command, stdin=subprocess.PIPE, stdout=subprocess.PIPE) as browser:
+            yield Tab(browser, f"http://127.0.0.1:{server.server_port}")
