@@ -18,14 +18,19 @@ pub view Board() {
 // On a tall screen the apartment is turned on its side, so that it can be larger.
 data Fit { scale: Int, is_turned: Bool }
 
+// When its GPU restarts, a browser blanks every canvas, the scenery's too, and resets its pen.
+var was_wiped = false
+
 fn animate(canvas: HTMLCanvasElement) {
   pen = canvas.get_context("2d") else return
+  canvas.on_contextrestored(_ => @was_wiped = true)
   var scene = Scene(game.run), last_frame = await Window.next_frame()
   loop {
     (fit, number) = (measure(canvas), game.number)
+    @was_wiped = false
     resize(canvas, pen, fit)
     scenery = Scenery(game.apartment, game.run, fit.scale)
-    while measure(canvas) == fit and game.number == number {
+    while measure(canvas) == fit and game.number == number and not @was_wiped {
       draw(pen, scene, scenery)
       now = await Window.next_frame()
       scene.follow(game.run, (now - last_frame) / 1000.0)
