@@ -48,7 +48,8 @@ class Tab:
                 return reply["result"]
 
     def evaluate(self, javascript):
-        answer = self.call("Runtime.evaluate", expression=javascript, awaitPromise=True)
+        answer = self.call("Runtime.evaluate",
+                           expression=javascript, awaitPromise=True, returnByValue=True)
         assert "exceptionDetails" not in answer, answer
         return answer["result"].get("value")
 
