@@ -13,6 +13,15 @@ LISTEN = """
 """
 
 
+def space(tab, is_down):
+    tab.call("Input.dispatchKeyEvent", type="keyDown" if is_down else "keyUp", key=" ")
+
+
+def mouse(tab, is_down):
+    tab.call("Input.dispatchMouseEvent", type="mousePressed" if is_down else "mouseReleased",
+             x=100, y=150, button="left")
+
+
 def finger(tab, is_down):
     tab.call("Input.dispatchTouchEvent", type="touchStart" if is_down else "touchEnd",
              touchPoints=[{"x": 100, "y": 150}] if is_down else [])
@@ -26,8 +35,21 @@ def notes_of_a_run(tab, hand):
     return notes
 
 
-with open_tab("--autoplay-policy=document-user-activation-required") as tab:
-    tab.visit("/?apartment=20", 700, 400)
-    tab.evaluate(LISTEN)
-    notes = notes_of_a_run(tab, finger)
-    assert "late" not in notes, notes
+# In this apartment a covered robot bumps once, and falls with a wail and six thuds.
+EVERY_NOTE = ["heard"] * 8
+
+# Each run has the keys that are pressed before it, the hand that holds the button, and its notes.
+for runs in [
+    [("", space, EVERY_NOTE), ("rm", space, [])],
+    [("", mouse, EVERY_NOTE)],
+    [("", finger, []), ("r", finger, EVERY_NOTE)],
+    [("m", space, []), ("rm", space, EVERY_NOTE)],
+]:
+    with open_tab("--autoplay-policy=document-user-activation-required") as tab:
+        tab.visit("/?apartment=20", 700, 400)
+        tab.evaluate(LISTEN)
+        for keys, hand, expected in runs:
+            for key in keys:
+                tab.key_down(key)
+            notes = notes_of_a_run(tab, hand)
+            assert notes == expected, f"after {keys!r}, with {hand.__name__}: {notes}"
