@@ -50,12 +50,17 @@ pub fn visit_next() { visit(Number.of(@number + 1) else 1) }
 // A press also starts the run, or takes it up again after a pause.
 pub fn press(take holder: Holder) {
   if @phase == :over { return }
+  sound.wake()
   @holders.add(holder)
   @phase = :rolling
 }
 
 // Returns whether this was holding the button.
-pub fn release(holder: Holder) -> Bool { @holders.swap_remove(holder) }
+pub fn release(holder: Holder) -> Bool {
+  was_holding = @holders.swap_remove(holder)
+  if was_holding { sound.wake() }
+  was_holding
+}
 
 // A key that's let go somewhere else may never be reported, which would leave the robot blind.
 pub fn step_away() {

@@ -5,10 +5,24 @@ import storage
 live muted = storage.slot("muted", false)
 pub live is_muted = @muted.value
 
-pub fn toggle() { @muted.set(not @is_muted) }
+pub fn toggle() {
+  @muted.set(not @is_muted)
+  wake()
+}
 
-// A browser allows sound only after a press, so this is made for the first note.
 var audio: AudioContext? = none
+
+// A browser allows sound only when it's asked just after a key, a click or a finger that lifts.
+pub action wake() {
+  restart if running
+
+  if @is_muted or not window.supports("AudioContext") { return }
+  context = @audio else AudioContext()
+  @audio = context
+
+  // If the browser refuses, the game is silent until a later press.
+  await context.resume() catch _ {}
+}
 
 pub fn bump() { play(150.0, 70.0, 0.09) }
 pub fn squeak() { play(700.0, 1250.0, 0.11) }
@@ -30,8 +44,10 @@ pub fn tumble() {
 // Plays a note that slides from one pitch to another as it fades.
 fn play(from: F64, to: F64, seconds: F64, delay: F64 = 0.0) {
   if @is_muted { return }
-  if @audio is none and window.supports("AudioContext") { @audio = AudioContext() }
   context = @audio else return
+
+  // Until sound is allowed, the browser would save up the notes, and then play them all at once.
+  if context.state != :running { return }
   start = context.current_time + delay
   tone = OscillatorNode(context, type: :triangle)
   tone.frequency.set_value_at_time(from, start)
