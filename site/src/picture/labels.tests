@@ -95,3 +95,26 @@ test "on a small phone, a narrow room's share isn't cut off at either side of th
   expect tab.color_at(css("canvas"), inside * scale, above_the_letters) == pill
   expect tab.color_at(css("canvas"), edge * scale, above_the_letters) != pill
 }
+
+test "on a phone that's on its side, a warning isn't cut off at the top of the board" {
+  tab = open_tab("/?apartment=2")
+  tab.resize(568, 320, pixel_ratio: 2.0)
+  wait(100ms)
+  highest = Apartment(2).stairwells.min_by(area => area.top) else panic("it has no stairs")
+  (x, _) = middle_of(highest)
+  red = TestColor { r: 229, g: 72, b: 61, a: 255 }
+  expect color_at(tab, x, 0.1) != red and color_at(tab, x, 0.7) == red
+}
+
+test "on a phone that's on its side, one room's share doesn't cover the next one's" {
+  set_time_limit(180s)
+  tab = open_tab("/?apartment=58")
+  tab.resize(667, 375, pixel_ratio: 2.0)
+  tab.set_frame_rate(10)
+  tab.key_down("space")
+  wait(45s)
+
+  // Some of the study's reddish floor shows between its pill and the bathroom's.
+  between = List.filled_by(24, i => color_at(tab, 29.5 + 0.25 * F64(i), 8.0))
+  expect between[0] == pill and between.any(color => color.r > color.b + 10)
+}
