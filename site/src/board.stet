@@ -2,6 +2,7 @@
 import browser
 import ./game
 import ./picture/labels
+import ./picture/pills { Tag }
 import ./picture/scene { Scene }
 import ./picture/scenery { Scenery }
 import ./picture/shapes { Pen }
@@ -47,15 +48,12 @@ fn draw(pen: Pen, scene: Scene, scenery: Scenery) {
     none => scene.draw_robot(pen, game.run, game.is_covered, game.pace.leftover)
   }
 
-  if game.phase == :ready { labels.point_out_stairs(pen, game.apartment) }
-  if game.phase == :ready and game.number == 1 { labels.point_out_a_rug(pen, game.apartment) }
-  if game.is_frozen {
-    labels.draw_speech(pen, "Eek! Keep holding!", game.run.robot.at)
-  }
-
-  if scene.has_settled() {
-    labels.draw_room_shares(pen, game.apartment.rooms, game.run.cleaning)
-  }
+  var tags = List<Tag>()
+  if game.phase == :ready { tags += labels.warnings(game.apartment) }
+  if game.phase == :ready and game.number == 1 { tags.push(labels.lesson(game.apartment)) }
+  if game.is_frozen { tags.push(labels.cry(game.run.robot.at)) }
+  if scene.has_settled() { tags += labels.room_shares(game.apartment.rooms, game.run.cleaning) }
+  labels.draw(pen, tags)
 }
 
 // A square is a whole number of pixels across, which leaves no seams between squares.

@@ -7,7 +7,7 @@ with test_tabs
 type UndrawnTags {}
 
 UndrawnTags is Tags {
-  fn draw(self, _pen: Pen, _tag: Tag) {}
+  fn draw(self, _pen: Pen, _tag: Tag, _area: Area) {}
 }
 
 // What the board is writing now, and where. Any wait draws several frames, so repeats are dropped.

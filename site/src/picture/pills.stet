@@ -1,0 +1,47 @@
+// Where each tag goes. Lengths here are in a tag's own pixels, in which its letters are 16 high,
+// and they run from the top left corner of the board as it's seen.
+import ../rules/floor { Area, columns, rows }
+import ./vacuum { ink }
+
+// Some words to write `lift` squares above the point that they're about.
+pub data Tag { words: Text, at: (F64, F64), color: Text = ink, lift: F64 = 0.0 }
+
+// A tag, and the place that it takes up.
+pub data Pill { tag: Tag, area: Area }
+
+const height = 32
+const padding = 13
+
+pub type Sheet { pixels_per_square: F64, is_turned: Bool }
+
+// Tags shrink with the board, until their letters are 12 of the screen's pixels high.
+pub fn Sheet.new(screen_pixels_per_square: F64, is_turned: Bool) -> Sheet {
+  Sheet { pixels_per_square: min(20.0, screen_pixels_per_square / 0.75), is_turned }
+}
+
+pub fn Sheet.squares_per_pixel(self) -> F64 { 1.0 / @pixels_per_square }
+
+fn whole(pixels: F64) -> Int { pixels.floor().to_int() else panic("a length is a small number") }
+
+fn Sheet.pixels(self, squares: F64) -> Int { whole(squares * @pixels_per_square) }
+
+fn Sheet.board(self) -> Area {
+  (across, down) = if @is_turned { (rows, columns) } else { (columns, rows) }
+  Area(0, 0, @pixels(F64(across)), @pixels(F64(down)))
+}
+
+pub fn Sheet.lay_out(self, tags: [Tag], width_of: fn(Str) -> F64) -> List<Pill> {
+  tags.map(tag => @place(tag, width_of(tag.words)))
+}
+
+fn Sheet.place(self, tag: Tag, words_width: F64) -> Pill {
+  (x, y) = if @is_turned { (F64(rows) - tag.at.1, tag.at.0) } else { tag.at }
+  width = whole(words_width) + 2 * padding
+  wanted = Area(@pixels(x) - width / 2, @pixels(y - tag.lift) - height / 2, width, height)
+  Pill { tag, area: slid_onto(@board(), wanted) }
+}
+
+fn slid_onto(board: Area, pill: Area) -> Area {
+  left = max(board.left, min(pill.left, board.right - pill.width()))
+  Area(left, pill.top, pill.width(), pill.height())
+}
