@@ -21,7 +21,9 @@ pub fn Sheet.new(screen_pixels_per_square: F64, is_turned: Bool) -> Sheet {
 
 pub fn Sheet.squares_per_pixel(self) -> F64 { 1.0 / @pixels_per_square }
 
-fn whole(pixels: F64) -> Int { pixels.floor().to_int() else panic("a length is a small number") }
+fn whole(pixels: F64) -> Int {
+  pixels.floor().to_int() else panic("a length is a small number")
+}
 
 fn Sheet.pixels(self, squares: F64) -> Int { whole(squares * @pixels_per_square) }
 
@@ -31,6 +33,10 @@ fn Sheet.board(self) -> Area {
 }
 
 pub fn Sheet.lay_out(self, tags: [Tag], width_of: fn(Str) -> F64) -> List<Pill> {
+  // No tag is left out, and none is cut off unless it's larger than the board.
+  claim result.size == tags.size
+  claim every pill in result { is_whole_if_it_can_be(pill.area, @board()) }
+
   tags.map(tag => @place(tag, width_of(tag.words)))
 }
 
@@ -44,4 +50,10 @@ fn Sheet.place(self, tag: Tag, words_width: F64) -> Pill {
 fn slid_onto(board: Area, pill: Area) -> Area {
   left = max(board.left, min(pill.left, board.right - pill.width()))
   Area(left, pill.top, pill.width(), pill.height())
+}
+
+spec fn is_whole_if_it_can_be(pill: Area, board: Area) -> Bool {
+  if pill.right - pill.left <= board.right and pill.bottom - pill.top <= board.bottom {
+    0 <= pill.left and pill.right <= board.right and 0 <= pill.top and pill.bottom <= board.bottom
+  }
 }
