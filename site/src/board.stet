@@ -52,7 +52,10 @@ fn draw(pen: Pen, scene: Scene, scenery: Scenery) {
   if game.phase == :ready { tags += labels.warnings(game.apartment) }
   if game.phase == :ready and game.number == 1 { tags.push(labels.lesson(game.apartment)) }
   if game.is_frozen { tags.push(labels.cry(game.run.robot.at)) }
-  if scene.has_settled() { tags += labels.room_shares(game.apartment.rooms, game.run.cleaning) }
+  if scene.has_settled() {
+    tags += labels.room_shares(game.apartment.rooms, game.run.cleaning)
+  }
+
   labels.draw(pen, tags)
 }
 

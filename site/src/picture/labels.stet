@@ -34,20 +34,21 @@ fn fill_pill(pen: Pen, color: Str, area: Area) {
 
 pub fn room_shares(rooms: [Room], cleaning: Cleaning) -> List<Tag> {
   rooms.map(room => {
-    Tag { words: "{room.purpose.label} {room.percent_swept(cleaning)}%", at: middle_of(room.area) }
+    share = "{room.percent_swept(cleaning)}%"
+    Tag { words: "{room.purpose.label} {share}", brief: share, at: middle_of(room.area) }
   })
 }
 
 // The stairs are pointed out before the run. During it, the player has to remember them.
 pub fn warnings(apartment: Apartment) -> List<Tag> {
   apartment.stairwells.map(stairwell => {
-    Tag { words: "Stairs!", at: middle_of(stairwell), color: cloth, lift: 2.2 }
+    Tag { words: "Stairs!", brief: "!", at: middle_of(stairwell), color: cloth, lift: 2.2 }
   })
 }
 
 pub fn lesson(apartment: Apartment) -> Tag {
   door = apartment.doors.min_by(distance_from_middle) else panic("every apartment has doors")
-  Tag { words: "Hold to cross a rug", at: middle_of(door), lift: 2.2 }
+  Tag { words: "Hold to cross a rug", brief: "Hold", at: middle_of(door), lift: 2.2 }
 }
 
 fn distance_from_middle(area: Area) -> Int {
@@ -55,7 +56,7 @@ fn distance_from_middle(area: Area) -> Int {
 }
 
 pub fn cry(robot: Point) -> Tag {
-  Tag { words: "Eek! Keep holding!", at: in_squares(robot), lift: 2.0 }
+  Tag { words: "Eek! Keep holding!", brief: "Eek!", at: in_squares(robot), lift: 2.0 }
 }
 
 pub fn draw(pen: Pen, tags: [Tag]) {

@@ -3,8 +3,9 @@
 import ../rules/floor { Area, columns, rows }
 import ./vacuum { ink }
 
-// Some words to write `lift` squares above the point that they're about.
-pub data Tag { words: Text, at: (F64, F64), color: Text = ink, lift: F64 = 0.0 }
+// Some words to write `lift` squares above the point that they're about. `brief` takes their place
+// where there's no room for them.
+pub data Tag { words: Text, brief: Text, at: (F64, F64), color: Text = ink, lift: F64 = 0.0 }
 
 // A tag, and the place that it takes up.
 pub data Pill { tag: Tag, area: Area }
@@ -14,9 +15,10 @@ const padding = 13
 
 pub type Sheet { pixels_per_square: F64, is_turned: Bool }
 
-// Tags shrink with the board, until their letters are 12 of the screen's pixels high.
+// Tags shrink with the board, until their letters are 12 of the screen's pixels high. But none is
+// ever over five squares high, since two stairwells' middles can be that close.
 pub fn Sheet.new(screen_pixels_per_square: F64, is_turned: Bool) -> Sheet {
-  Sheet { pixels_per_square: min(20.0, screen_pixels_per_square / 0.75), is_turned }
+  Sheet { pixels_per_square: (screen_pixels_per_square / 0.75).clamp(6.4, 20.0), is_turned }
 }
 
 pub fn Sheet.squares_per_pixel(self) -> F64 { 1.0 / @pixels_per_square }
@@ -37,7 +39,14 @@ pub fn Sheet.lay_out(self, tags: [Tag], width_of: fn(Str) -> F64) -> List<Pill> 
   claim result.size == tags.size
   claim every pill in result { is_whole_if_it_can_be(pill.area, @board()) }
 
-  tags.map(tag => @place(tag, width_of(tag.words)))
+  var pills = tags.map(tag => @place(tag, width_of(tag.words)))
+  for i, tag in tags {
+    if (pills[..i] + pills[i + 1..]).any(other => other.area.overlaps(pills[i].area)) {
+      pills[i] = @place(Tag { ..tag, words: tag.brief }, width_of(tag.brief))
+    }
+  }
+
+  pills
 }
 
 fn Sheet.place(self, tag: Tag, words_width: F64) -> Pill {
@@ -49,7 +58,8 @@ fn Sheet.place(self, tag: Tag, words_width: F64) -> Pill {
 
 fn slid_onto(board: Area, pill: Area) -> Area {
   left = max(board.left, min(pill.left, board.right - pill.width()))
-  Area(left, pill.top, pill.width(), pill.height())
+  top = max(board.top, min(pill.top, board.bottom - pill.height()))
+  Area(left, top, pill.width(), pill.height())
 }
 
 spec fn is_whole_if_it_can_be(pill: Area, board: Area) -> Bool {

@@ -24,8 +24,7 @@ test "in every apartment, on a board of any size, each tag's letters are all in 
   if number == 1 { opening.push(labels.lesson(apartment)) }
   closings = [dusty, spotless].map(cleaning => labels.room_shares(apartment.rooms, cleaning))
 
-  // The smallest board is that of a phone that's 568 pixels long, on its side.
-  sheets = [4.25, 5.0, 6.5, 7.5, 9.0, 12.0, 15.0, 30.0].flat_map(scale => [
+  sheets = [1.0, 4.25, 5.0, 6.5, 7.5, 9.0, 12.0, 15.0, 30.0].flat_map(scale => [
     Sheet(scale, false),
     Sheet(scale, true),
   ])
