@@ -27,8 +27,10 @@ pub fn Heading.stride(self) -> (Int, Int) {
   claim if @is_rightward { result.0 > 0 } else { result.0 < 0 }
   claim if @is_downward { result.1 > 0 } else { result.1 < 0 }
 
-  // It's 65 units long, to within one.
-  claim 64 * 64 < result.0 * result.0 + result.1 * result.1 < 66 * 66
+  // It's 0.065 of a square long, to within 0.001.
+  spec x = 1000 * result.0 / units_per_square
+  spec y = 1000 * result.1 / units_per_square
+  claim 64 * 64 < x * x + y * y < 66 * 66
 
   (across, down) = slants[@slant]
   (if @is_rightward { across } else { -across }, if @is_downward { down } else { -down })
