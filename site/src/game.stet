@@ -12,7 +12,7 @@ pub type Phase = ready | rolling | paused | over
 // Several things can hold the one button down at once, and it's up when they've all let go.
 pub type Holder = key(Text) | pointer(Int)
 
-live saved = storage.slot("records", Records {})
+live saved = storage.slot("records", Records())
 pub live records = @saved.value
 
 pub var number = first_number()

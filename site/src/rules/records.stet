@@ -2,8 +2,11 @@
 import json { Json }
 import ./stars
 
-pub data Records { bests: Map<Int, Int> = Map() }
+// Other files can change a best only by `note`.
+pub type Records { pub readonly bests: Map<Int, Int> = Map() }
 pub Records is Json
+
+pub fn Records.new() -> Records { Records {} }
 
 pub fn Records.note(edit self, number: Int, percent: Int) {
   claim @bests.get(number) == max(percent, (old @bests).get(number) else percent)
