@@ -63,6 +63,18 @@ test "the shares are written after a fall too, until the next try" with Tags = U
   expect next_words() == ["Stairs!", "Stairs!", "Stairs!"]
 }
 
+test "the robot cries out for as long as it's frozen on a rug" with Tags = UndrawnTags {} {
+  tab = open_tab("/")
+  tab.set_frame_rate(10)
+  tab.key_down("space")
+  wait(3.6s)
+  expect next_words() == []
+  tab.key_up("space")
+  expect next_words() == ["Eek! Keep holding!"]
+  tab.key_down("space")
+  expect next_words() == []
+}
+
 const pill = TestColor { r: 50, g: 43, b: 77, a: 255 }
 
 test "each room's share reaches the canvas, as light letters on a dark pill" {
