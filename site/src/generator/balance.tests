@@ -1,4 +1,5 @@
 // Plays the apartments with simple players, to check that choosing edges well is what pays.
+import ../rules/robot { Heading, Robot }
 import ../rules/run { Run }
 import ../rules/stars
 import ./apartment { Apartment, Number, last_number }
@@ -61,4 +62,35 @@ test "someone who never lets go ends up down the stairs, with no score" {
   var run = Apartment(12).start_run()
   while run.tick(true) is not none {}
   expect run.ending() == :fell and stars.score(run) is none
+}
+
+// The target comes from where the robot fits, but a player can steer only by bouncing.
+test "in every apartment, each square of the target can be swept on one battery" {
+  set_time_limit(120s)
+  run = Apartment(each(1..=last_number)).start_run()
+  var cleaning = copy run.cleaning, robots: List<Robot> = [run.robot]
+  var turns = Set<(Int, Int, Heading)>()
+
+  // This follows both ways from each dark edge, but only one of any turns that are much alike.
+  for _ in 0..run.battery {
+    for robot in replace(edit robots, []) {
+      var ways: List<Robot> = [robot.after_step(run.floor, true)]
+      if robot.stepped(run.floor, false) is (turned, :shied) { ways.push(turned) }
+      for next in ways {
+        if run.floor.at(next.at.square()) == :stairs { continue }
+        if next.heading != robot.heading {
+          turn = (next.at.x / 250, next.at.y / 250, next.heading)
+          if turns.has(turn) { continue }
+          turns.add(turn)
+        }
+
+        if next.at.square() != robot.at.square() { cleaning.sweep(next.at.square()) }
+        robots.push(next)
+      }
+    }
+
+    if cleaning.cleaned.size == cleaning.target.size { break }
+  }
+
+  expect cleaning.share().percent() == 100
 }
