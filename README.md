@@ -4,15 +4,23 @@ A one-button game. A timid robot vacuum takes every black rug for a cliff, and b
 
 It's written in Stet, whose pages are experimental. It has been tried only in Chromium.
 
+## Questions for the owner
+
+- **Should the press that ends a pause also shut the robot's eyes?** It does, which suits a pause on a rug. But after a pause beside the stairs, the tap that the page asks for can be fatal. P and the Pause button go on with its eyes open. That first press could just resume instead.
+- **Should floor that only a stairwell cuts off be left out of the target?** The spec names only furniture. It's left out, up to 38 squares in an apartment, since counting it would put 100% out of reach.
+- **Should a run on a very slow screen set a best?** Below 10 frames a second the game slows down, and its score still counts. The other choices are to let the robot leap ahead unseen, or to keep no best.
+
 ## Playing
 
 - **Hold Space,** the red button or the board itself to shut the robot's eyes. The first press starts the run.
 - Dots show both ways that it can go at the next dark edge. Choosing between them is all the steering there is, and every doorway has a rug.
 - Hold until it's all the way across. If it opens its eyes on a rug, it freezes, and the battery goes on draining.
 - Rugs have tassels, and stairs don't. A fall ends the run, with no stars and no record.
-- Sweeping 45%, 60% and 75% earns a star each. At the end, the board shows the trail and each room's share. A doorway counts toward one of its two rooms.
+- Sweeping 45%, 60% and 75% earns a star each. At the end, the board shows the trail and each room's share. A doorway counts toward the room above it or on its left, as a wide screen shows them.
 - There are 99 apartments, and a link such as `?apartment=12` always gives the same one. The browser keeps your best in each.
-- P pauses, R starts over and M mutes. Leaving the window pauses too.
+- P pauses, R starts over and M mutes. Leaving the window or opening the list of apartments pauses too, and lets go of the button. Picking any apartment starts it afresh.
+- Where tags would overlap on a small board, a room's is just its percent, and "Stairs!" is just "!".
+- On a touch screen, the browser allows no sound until a finger first lifts.
 
 ## The rules that it keeps
 
@@ -20,35 +28,40 @@ These are proved, for any floor plan and any presses.
 
 - **A square counts once.** The cleaned squares are a set within the target. Each tick cleans exactly the floor and rugs among the nine squares under the robot, unless it has fallen, and going over clean floor doesn't raise the count.
 - **The robot turns at a dark edge only while its sensor is uncovered.** Covered, it turns only at walls and furniture, and moves just as it would with no rugs there. Uncovered, it never rolls onto anything dark, so it never falls. It never rolls into a wall or furniture.
-- **Sealed floor is left out of the target.** The target is exactly the floor and rugs that the brushes touch from the dock, and from places where the robot fits that are joined to the dock by more such places, with no stairs on the way. Unless it falls, the robot is on one of those places all through a run. So a gap that's too narrow seals floor off, and so can a stairwell. This doesn't promise that some series of bounces gets to every square.
+- **Sealed floor is left out of the target.** The target is exactly the floor and rugs that the brushes touch from the dock, and from places where the robot fits that are joined to the dock by more such places, with no stairs on the way. Unless it falls, the robot is on one of those places all through a run. So a gap that's too narrow seals floor off, and so can a stairwell.
 - **Each tick is one step.** The robot rolls, turns on the spot, or is frozen on a rug. A roll goes the way that it's heading, by 0.065 of a square to within 0.001, and only tipping into the stairs cuts it short. An edge at its side sends it back across, and any other sends it back up or down. The trail is the dock and the place of each turn.
 - **The shares are right,** for the whole floor and for each room. A share counts the target's squares there, and those of them that are clean. Its percent is rounded down, and is 100 exactly when no dust is left there.
 - **A run ends** exactly when the robot falls, no dust is left or the battery is flat, and then nothing changes. Each tick uses the battery.
 - **Only a finished run that didn't fall has a score,** which is its percent. Stars come at 45%, 60% and 75%. The page notes nothing but a score as a best, and noting one never lowers a best.
-- **Any screen plays at the same speed,** from 10 frames a second up. Each 10 ms is a tick, and what's left of a frame is carried over, to within a trillionth of a tick. A longer gap counts as a tenth of a second, so a slower screen slows the game.
+- **No time is lost or gained between frames,** from 10 frames a second up. Each 10 ms is a tick, and what's left of a frame is carried over, to within a trillionth of a tick. A longer gap counts as a tenth of a second, so a slower screen slows the game.
+- **No tag is placed over the board's edge,** unless it's larger than the board. Measuring the board and the words is only tested.
 
-The proofs stop at site/src/rules, apart from a room's percent and what's noted as a best. That last one relies on Stet's experimental model of a page. They don't cover making an apartment, which button state, frame time or apartment number the page passes to the rules, or what it draws. They say nothing about a call that panics, as one would for coordinates so large that they overflow.
+The proofs stop at site/src/rules, apart from a room's percent, a tag's place and what's noted as a best. That last one relies on Stet's experimental model of a page. They don't cover making an apartment, which button state, frame time or apartment number the page passes to the rules, or what it draws. They say nothing about a call that panics, as one would for coordinates so large that they overflow.
 
 These are only tested:
 
 - Each of the 99 numbers gives the apartment that it always has: every square, the rooms, the furniture and the start. On the page itself, each link is checked by the size of its target.
 - In each apartment, the robot fits at its dock, every room can be reached, the rooms add up to the whole, and the stairs are near a rug but at least two squares from any. The first three seconds are safe. Never pressing earns no star, and a player with exact timing can earn three.
+- For each square of each target, some series of bounces gets there on one battery.
 - The dots match where the robot then goes.
-- The page keeps time at 60 and 144 frames a second, across long gaps, and when its tab is hidden. A test's browser gives frame times in whole milliseconds, so fractions of one are tried only on the rules.
-- The closing picture has each room's name and share in the middle of that room, and a narrow room's stays on the board on a small phone. The tests read the words on their way to the canvas. On the canvas they check only that there are letters.
+- The page keeps time at 60, 144 and 165 frames a second, across long gaps, and when its tab is hidden.
+- The closing picture has each room's name and share in the middle of that room. No tag covers another's letters, in any apartment, on nine sizes of board.
+- The robot is covered just while the button is held, through random presses, pauses, restarts and looks at the list.
+- The board comes back after the browser's GPU restarts, and is scrolled into view for each new run.
+- A bump and a fall sound when they happen or not at all, and never while muted.
 - Saving, including from several tabs.
 - The keys, the pointer and touch, the figures on the page, the layout on six sizes of screen, and sample pixels of the board.
 
 These are checked at run time: the generator throws away any draft that has a room mostly out of reach or an unsafe start, and it can't lay anything outside the grid.
 
-The robot's own picture and its cry on a rug were only looked at. Nobody has listened to the sounds.
+The robot's own picture was only looked at. No person has listened to the sounds.
 
 ## The code
 
     stet run --watch                  # serves the page
     stet prove --thorough
-    stet test --thorough --scripts    # the page tests need Chromium
+    stet test --thorough --scripts    # this needs Chromium, and Python for the scripts
 
-In site/src, rules/ has the rules and their claims, generator/ makes the apartments, and picture/ draws them. game.stet has the state, and the files beside it are the views and the sound. A change to the generator can change which apartment a number gives, and so what saved bests and links refer to. links.tests fails if it does.
+In site/src, rules/ has the rules and their claims, generator/ makes the apartments, and picture/ draws them. game.stet has the state, and the files beside it are the views and the sound. The scripts in test/ drive the built site, for what a page test can't do. A change to the generator can change which apartment a number gives, and so what saved bests and links refer to. links.tests fails if it does.
 
 The page uses Stet's look, icons, data table, dialog, tooltips and shortcuts. The one button doesn't use widgets/shortcuts, which hears a key go down but not come up.
