@@ -1,3 +1,4 @@
+import random
 import test_tabs { BrowserTab, css, open_blank_tab, open_tab, role, wait }
 import ./generator/apartment { Apartment }
 
@@ -73,7 +74,18 @@ test "Space that's held through a pause still covers the sensor" {
 // A hand presses if it's up, and lets go if it's down.
 type Hand = space | finger
 type Step = move(Hand) | pause | start_over | leave_tab | look_at_list
-type Steps = List<Step> where it.size <= 14
+
+// Opening a page is slow, so there are a few long series and not many short ones.
+fn random_steps(seed: Int) -> List<Step> {
+  kinds: List<Step> = [
+    :move(:space), :move(:finger), :pause, :start_over, :leave_tab, :look_at_list,
+  ]
+
+  // The first three come more often, since the others let go of the button.
+  choices = kinds + kinds[..3] + kinds[..3]
+  var rng = random.new(seed)
+  List.filled_by(50, _ => choices[rng.below(choices.size)])
+}
 
 fn perform(tab: BrowserTab, step: Step, edit down: Set<Hand>) {
   match step {
@@ -100,7 +112,7 @@ fn perform(tab: BrowserTab, step: Step, edit down: Set<Hand>) {
   }
 }
 
-test "the robot is covered just while the button is held, and only R loses a run" (steps: Steps) {
+test "the robot is covered just while the button is held, and only R loses a run" {
   set_time_limit(300s)
   tab = open_tab("/?apartment=20")
   tab.set_frame_rate(10)
@@ -108,7 +120,7 @@ test "the robot is covered just while the button is held, and only R loses a run
 
   // A hand that's down stops holding if the player starts over or goes away.
   var down = Set<Hand>(), holding = Set<Hand>(), phase = game.Phase.ready, run = copy start
-  for step in steps {
+  for step in random_steps(each(1..=8)) {
     perform(tab, step, edit down)
     match step {
       :move(hand) if down.has(hand) => {
