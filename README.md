@@ -4,12 +4,6 @@ A one-button game. A timid robot vacuum takes every black rug for a cliff, and b
 
 It's written in Stet, whose pages are experimental. It has been tried only in Chromium.
 
-## Questions for the owner
-
-- **Should the press that ends a pause also shut the robot's eyes?** It does, which suits a pause on a rug. But after a pause beside the stairs, the tap that the page asks for can be fatal. P and the Pause button go on with its eyes open. That first press could just resume instead.
-- **Should floor that only a stairwell cuts off be left out of the target?** The spec names only furniture. It's left out, up to 38 squares in an apartment, since counting it would put 100% out of reach.
-- **Should a run on a very slow screen set a best?** Below 10 frames a second the game slows down, and its score still counts. The other choices are to let the robot leap ahead unseen, or to keep no best.
-
 ## Playing
 
 - **Hold Space,** the red button or the board itself to shut the robot's eyes. The first press starts the run.
@@ -18,6 +12,9 @@ It's written in Stet, whose pages are experimental. It has been tried only in Ch
 - Rugs have tassels, and stairs don't. A fall ends the run, with no stars and no record.
 - Sweeping 45%, 60% and 75% earns a star each. At the end, the board shows the trail and each room's share. A doorway counts toward the room above it or on its left, as a wide screen shows them.
 - There are 99 apartments, and a link such as `?apartment=12` always gives the same one. The browser keeps your best in each.
+- The floor plans of apartments 1 to 99 never change, since links and saved bests depend on them.
+- Floor that furniture seals off is left out of the target. Floor that only a stairwell cuts off stays out of it too.
+- Below 10 frames a second the game slows down. A run on such a slow screen still sets a best.
 - P pauses, R starts over and M mutes. Leaving the window or opening the list of apartments pauses too, and lets go of the button. Picking any apartment starts it afresh.
 - Where tags would overlap on a small board, a room's is just its percent, and "Stairs!" is just "!".
 - On a touch screen, the browser allows no sound until a finger first lifts.
@@ -62,6 +59,6 @@ The robot's own picture was only looked at. No person has listened to the sounds
     stet prove --thorough
     stet test --thorough --scripts    # this needs Chromium, and Python for the scripts
 
-In site/src, rules/ has the rules and their claims, generator/ makes the apartments, and picture/ draws them. game.stet has the state, and the files beside it are the views and the sound. The scripts in test/ drive the built site, for what a page test can't do. A change to the generator can change which apartment a number gives, and so what saved bests and links refer to. links.tests fails if it does.
+In site/src, rules/ has the rules and their claims, generator/ makes the apartments, and picture/ draws them. game.stet has the state, and the files beside it are the views and the sound. The scripts in test/ drive the built site, for what a page test can't do. A change to the generator mustn't change which apartment a number gives, and links.tests fails if it does.
 
 The page uses Stet's look, icons, data table, dialog, tooltips and shortcuts. The one button doesn't use widgets/shortcuts, which hears a key go down but not come up.
