@@ -1,0 +1,88 @@
+// What the press that ends a pause does to the robot's eyes.
+import test_tabs { BrowserTab, css, open_tab, role, wait }
+
+with test_tabs
+
+// In this apartment a covered robot is on a rug at 2.40 s, at the brink at 3.46 s, and falls at
+// 3.50 s.
+fn hold_space_for(time: Duration) -> BrowserTab {
+  tab = open_tab("/?apartment=20")
+  tab.set_frame_rate(50)
+  tab.key_down("space")
+  wait(time)
+  tab
+}
+
+fn expect_flat_battery(tab: BrowserTab) {
+  expect tab.is_visible("The battery is flat")
+  expect tab.texts(css(".total p > *")) == ["24%", "258 of 1,058 squares"]
+}
+
+fn expect_fall_in(tab: BrowserTab, time: Duration) {
+  wait(time - 20ms)
+  expect tab.has_text(role(:status), "Eyes shut.")
+  wait(20ms)
+  expect tab.is_visible("Those were the stairs")
+  expect tab.texts(css(".total p span")) == ["87 of 1,058 squares"]
+}
+
+test "a tap that ends a pause beside the stairs doesn't send the robot down them" {
+  set_time_limit(180s)
+  tab = hold_space_for(3.46s)
+  tab.key_up("space")
+  tab.press("p")
+  tab.key_down("space")
+  wait(100ms)
+  tab.key_up("space")
+  tab.set_frame_rate(10)
+  wait(72s)
+  expect_flat_battery(tab)
+}
+
+test "a finger that ends a pause leaves the eyes open, however long it stays down" {
+  set_time_limit(180s)
+  tab = hold_space_for(3.46s)
+  tab.key_up("space")
+  tab.hide()
+  tab.show()
+  tab.set_frame_rate(10)
+  tab.finger_down(css("canvas"), 50.0, 50.0)
+  for _ in 0..72 {
+    expect tab.has_text(role(:status), "Eyes open.")
+    wait(1s)
+  }
+
+  expect_flat_battery(tab)
+}
+
+test "a press that ends a pause on a rug shuts the eyes at once" {
+  set_time_limit(120s)
+  tab = hold_space_for(2.4s)
+  tab.press("p")
+  tab.key_up("space")
+  tab.key_down("space")
+  expect tab.has_text(role(:status), "Eyes shut.")
+  expect_fall_in(tab, 1.1s)
+}
+
+test "a later press shuts the eyes, even while the one that ended the pause is down" {
+  tab = open_tab("/")
+  tab.set_frame_rate(10)
+  tab.press("space")
+  wait(1s)
+  tab.press("p")
+  tab.finger_down(css("canvas"), 50.0, 50.0)
+  expect tab.has_text(role(:status), "Eyes open.")
+  tab.key_down("space")
+  expect tab.has_text(role(:status), "Eyes shut.")
+  tab.key_up("space")
+  expect tab.has_text(role(:status), "Eyes open.")
+}
+
+test "a robot whose eyes are held shut through a pause falls just as it would without one" {
+  set_time_limit(120s)
+  tab = hold_space_for(1s)
+  tab.press("p")
+  tab.press("p")
+  expect_fall_in(tab, 2.5s)
+}
