@@ -112,7 +112,7 @@ fn perform(tab: BrowserTab, step: Step, edit down: Set<Hand>) {
   }
 }
 
-test "the robot is covered just while the button is held, and only R loses a run" {
+test "the robot is covered just while a press that shuts its eyes is held, and only R loses a run" {
   set_time_limit(300s)
   tab = open_tab("/?apartment=20")
   tab.set_frame_rate(10)
@@ -124,7 +124,8 @@ test "the robot is covered just while the button is held, and only R loses a run
     perform(tab, step, edit down)
     match step {
       :move(hand) if down.has(hand) => {
-        holding.add(hand)
+        only_goes_on = phase == :paused and run.floor.at(run.robot.at.square()) == :bare
+        if not only_goes_on { holding.add(hand) }
         phase = :rolling
       }
       :move(hand) => _ = holding.swap_remove(hand)

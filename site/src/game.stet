@@ -2,15 +2,13 @@
 import router
 import storage
 import ./generator/apartment { Apartment, Number, all_numbers }
+import ./rules/button { Button, Holder }
 import ./rules/pace { Pace }
 import ./rules/records { Records }
 import ./rules/stars
 import ./sound
 
 pub type Phase = ready | rolling | paused | over
-
-// Several things can hold the one button down at once, and it's up when they've all let go.
-pub type Holder = key(Text) | pointer(Int)
 
 live saved = storage.slot("records", Records())
 pub live records = @saved.value
@@ -20,13 +18,13 @@ pub var apartment = Apartment(@number)
 pub var run = @apartment.start_run()
 pub var phase = Phase.ready
 pub var pace = Pace()
-var holders = Set<Holder>()
+var button = Button()
 
 // Every page test checks these after each event.
 tested claim (@phase == :over) == (@run.ending() is not none)
 tested claim @run.trail[0].square() == @apartment.dock
 
-pub live is_covered = not @holders.is_empty() and @phase == :rolling
+pub live is_covered = @button.shuts_eyes() and @phase == :rolling
 pub live is_frozen = @phase == :rolling and not @is_covered and @run.is_on_rug()
 pub live stars_earned = stars.so_far(@run)
 
@@ -48,23 +46,23 @@ pub fn visit(number: Number) {
 pub fn visit_next() { visit(Number.of(@number + 1) else 1) }
 
 // A press also starts the run, or takes it up again after a pause.
-pub fn press(take holder: Holder) {
+pub fn press(holder: Holder) {
   if @phase == :over { return }
   sound.wake()
-  @holders.add(holder)
+  @button.press(holder, @run, @phase == :paused)
   @phase = :rolling
 }
 
 // Returns whether this was holding the button.
 pub fn release(holder: Holder) -> Bool {
-  was_holding = @holders.swap_remove(holder)
+  was_holding = @button.release(holder)
   if was_holding { sound.wake() }
   was_holding
 }
 
 // A key that's let go somewhere else may never be reported, which would leave the robot blind.
 pub fn step_away() {
-  @holders = Set()
+  @button = Button()
   if @phase == :rolling { @phase = :paused }
 }
 
@@ -80,7 +78,7 @@ pub fn restart() {
   @run = @apartment.start_run()
   @phase = :ready
   @pace = Pace()
-  @holders = Set()
+  @button = Button()
 
   // A small screen has to scroll down to the verdict. The gauges are at the top of the board.
   Window.scroll_into_view("gauges")

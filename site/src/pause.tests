@@ -86,3 +86,72 @@ test "a robot whose eyes are held shut through a pause falls just as it would wi
   tab.press("p")
   expect_fall_in(tab, 2.5s)
 }
+
+type Pause = key | button | leaving | list
+type Hand = space | enter | mouse(Text) | finger(Text)
+
+fn pause_by(tab: BrowserTab, pause: Pause) {
+  match pause {
+    :key => tab.press("p")
+    :button => tab.click("Pause")
+    :leaving => {
+      tab.hide()
+      tab.show()
+    }
+    :list => {
+      tab.click("Apartment 20")
+      tab.click("Close")
+    }
+  }
+}
+
+fn put_down(tab: BrowserTab, hand: Hand) {
+  match hand {
+    :space => tab.key_down("space")
+    :enter => {
+      tab.focus(css(".blindfold"))
+      tab.key_down("enter")
+    }
+    :mouse(target) => {
+      tab.point_at(target, 20.0, 20.0)
+      tab.pointer_down()
+    }
+    :finger(target) => tab.finger_down(target, 20.0, 20.0)
+  }
+}
+
+fn lift(tab: BrowserTab, hand: Hand) {
+  match hand {
+    :space => tab.key_up("space")
+    :enter => tab.key_up("enter")
+    :mouse(_) => tab.pointer_up()
+    :finger(_) => tab.finger_up()
+  }
+}
+
+test "whatever paused the run, and whichever hand goes on, it shuts the eyes only on a rug" {
+  set_time_limit(300s)
+  (time, status) = each((3.46s, "Eyes open."), (2.4s, "Eyes shut."))
+  tab = hold_space_for(time)
+  tab.key_up("space")
+  (button, board) = (css(".blindfold"), css("canvas"))
+  hands: List<Hand> = [
+    :space,
+    :enter,
+    :mouse(button),
+    :mouse(board),
+    :finger(button),
+    :finger(board),
+  ]
+  for pause in Pause.all {
+    for hand in hands {
+      pause_by(tab, pause)
+      expect tab.has_text(role(:status), "Paused.")
+      for expected in [status, "Eyes shut."] {
+        put_down(tab, hand)
+        expect tab.has_text(role(:status), expected)
+        lift(tab, hand)
+      }
+    }
+  }
+}
