@@ -16,6 +16,7 @@ It's written in Stet, whose pages are experimental. It has been tried only in Ch
 - Floor that furniture seals off is left out of the target. Floor that only a stairwell cuts off stays out of it too.
 - Below 10 frames a second the game slows down. A run on such a slow screen still sets a best.
 - P pauses, R starts over and M mutes. Leaving the window or opening the list of apartments pauses too, and lets go of the button. Picking any apartment starts it afresh.
+- A press ends any pause. On bare floor, that press never shuts the eyes, however long it's held, but any later one does. On a rug, it shuts them at once. A press that was shutting them before P or the Pause button, and is still held, goes on shutting them.
 - Where tags would overlap on a small board, a room's is just its percent, and "Stairs!" is just "!".
 - On a touch screen, the browser allows no sound until a finger first lifts.
 
@@ -25,6 +26,7 @@ These are proved, for any floor plan and any presses.
 
 - **A square counts once.** The cleaned squares are a set within the target. Each tick cleans exactly the floor and rugs among the nine squares under the robot, unless it has fallen, and going over clean floor doesn't raise the count.
 - **The robot turns at a dark edge only while its sensor is uncovered.** Covered, it turns only at walls and furniture, and moves just as it would with no rugs there. Uncovered, it never rolls onto anything dark, so it never falls. It never rolls into a wall or furniture.
+- **The press that ends a pause on bare floor never makes the robot fall.** It leaves the eyes open for as long as it's held. A press shuts them if it's made on a rug or ends no pause, and no press or release changes what another press does. Telling the rules that the run was paused is only tested.
 - **Sealed floor is left out of the target.** The target is exactly the floor and rugs that the brushes touch from the dock, and from places where the robot fits that are joined to the dock by more such places, with no stairs on the way. Unless it falls, the robot is on one of those places all through a run. So a gap that's too narrow seals floor off, and so can a stairwell.
 - **Each tick is one step.** The robot rolls, turns on the spot, or is frozen on a rug. A roll goes the way that it's heading, by 0.065 of a square to within 0.001, and only tipping into the stairs cuts it short. An edge at its side sends it back across, and any other sends it back up or down. The trail is the dock and the place of each turn.
 - **The shares are right,** for the whole floor and for each room. A share counts the target's squares there, and those of them that are clean. Its percent is rounded down, and is 100 exactly when no dust is left there.
@@ -33,7 +35,7 @@ These are proved, for any floor plan and any presses.
 - **No time is lost or gained between frames,** from 10 frames a second up. Each 10 ms is a tick, and what's left of a frame is carried over, to within a trillionth of a tick. A longer gap counts as a tenth of a second, so a slower screen slows the game.
 - **No tag is placed over the board's edge,** unless it's larger than the board. Measuring the board and the words is only tested.
 
-The proofs stop at site/src/rules, apart from a room's percent, a tag's place and what's noted as a best. That last one relies on Stet's experimental model of a page. They don't cover making an apartment, which button state, frame time or apartment number the page passes to the rules, or what it draws. They say nothing about a call that panics, as one would for coordinates so large that they overflow.
+The proofs stop at site/src/rules, apart from a room's percent, a tag's place and what's noted as a best. That last one relies on Stet's experimental model of a page. They don't cover making an apartment, which presses, frame time or apartment number the page passes to the rules, or what it draws. They say nothing about a call that panics, as one would for coordinates so large that they overflow.
 
 These are only tested:
 
@@ -43,7 +45,7 @@ These are only tested:
 - The dots match where the robot then goes.
 - The page keeps time at 60, 144 and 165 frames a second, across long gaps, and when its tab is hidden.
 - The closing picture has each room's name and share in the middle of that room. No tag covers another's letters, in any apartment, on nine sizes of board.
-- The robot is covered just while the button is held, through random presses, pauses, restarts and looks at the list.
+- The robot is covered just while a press that shuts its eyes is held, through random presses, pauses, restarts and looks at the list. Each way to press is tried after each kind of pause.
 - The board comes back after the browser's GPU restarts, and is scrolled into view for each new run.
 - A bump and a fall sound when they happen or not at all, and never while muted.
 - Saving, including from several tabs.

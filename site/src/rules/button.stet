@@ -19,13 +19,14 @@ pub fn Button.shuts_eyes(self) -> Bool {
   @presses.any((_, shuts) => shuts)
 }
 
+// A press that ends a pause leaves the eyes open, except on a rug, where the robot would freeze.
 pub fn Button.press(edit self, holder: Holder, run: Run, ends_pause: Bool) {
   spec ground = run.floor.at(run.robot.at.square())
   claim if ends_pause and ground == :bare { @presses.get(holder) == false }
   claim if not ends_pause or ground == :rug { @presses.get(holder) == true }
   claim @keeps_other_presses(old self, holder)
 
-  @presses[holder] = true
+  @presses[holder] = not ends_pause or run.is_on_rug()
 }
 
 // Returns whether this was holding the button.
