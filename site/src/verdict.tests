@@ -1,4 +1,4 @@
-import test_tabs { TestColor, css, open_tab, role, wait }
+import test_tabs { BrowserTab, TestColor, css, open_tab, role, wait }
 import ./helpers { color_at, left_alone }
 import ./picture/shapes { in_squares }
 
@@ -88,4 +88,28 @@ test "a tap of Space that comes just after the end doesn't scroll the board away
   tab.press("space")
   wait(2s)
   expect tab.bounding_box(css("canvas")).y >= 0.0
+}
+
+fn expect_ending_in_view(tab: BrowserTab, width: Int, height: Int) {
+  parts = ["canvas", ".total strong", ".verdict .stars", ".verdict h2", ".verdict button"]
+  boxes = tab.bounding_boxes(css(parts.join(", ")))
+  expect boxes.size == 6
+  for i, box in boxes {
+    expect 0.0 <= box.x < box.x + box.width <= F64(width)
+    expect 0.0 <= box.y < box.y + box.height <= F64(height)
+    expect not boxes[..i].any(earlier => earlier.overlaps(box))
+  }
+}
+
+test "on a short phone, a flat battery leaves the board, the score and the verdict in view" {
+  set_time_limit(180s)
+  tab = open_tab("/")
+  tab.resize(375, 553)
+  tab.set_frame_rate(10)
+  tab.tap(css("canvas"))
+  wait(76s)
+  expect tab.texts(css(".total strong, .verdict :is(.stars, h2, button)"))
+    == ["27%", "☆☆☆", "The battery is flat", "Try again", "Next apartment"]
+  expect_ending_in_view(tab, 375, 553)
+  expect tab.is_visible("27% swept.")
 }
