@@ -113,3 +113,49 @@ test "on a short phone, a flat battery leaves the board, the score and the verdi
   expect_ending_in_view(tab, 375, 553)
   expect tab.is_visible("27% swept.")
 }
+
+// Each screen's width and height, and how wide its board has to be in play.
+const screens: List<(Int, Int, F64)> = [
+  (375, 553, 240.0), (360, 640, 240.0), (390, 800, 341.0),
+  (667, 375, 303.0), (844, 390, 417.0), (1280, 600, 732.0),
+]
+
+test "on any screen, the end of a run is all in view, and the page doesn't scroll to show it" {
+  set_time_limit(180s)
+  (width, height, board_width) = screens[each(0..screens.size)]
+  tab = open_tab("/?apartment=20")
+  tab.resize(width, height)
+  tab.set_frame_rate(10)
+
+  // The widest best makes the fullest toolbar. A flat battery with no star has the longest remark.
+  tab.store(:local, "records", `{"bests":[[20,100]]}`)
+  for (headline, time_held, time_left) in [
+    ("Those were the stairs", 3.6s, 1s),
+    ("The battery is flat", 0s, 76s),
+  ] {
+    tab.key_down("space")
+    expect tab.bounding_box(css("canvas")).width >= board_width
+    wait(time_held)
+    tab.key_up("space")
+    wait(time_left)
+    expect tab.is_visible(headline) and tab.bounding_box(css("main")).y == 0.0
+    expect_ending_in_view(tab, width, height)
+    tab.click("Try again")
+  }
+}
+
+test "on any screen, the end of a run comes into view if the player had scrolled away" {
+  set_time_limit(120s)
+  (width, height, _) = screens[each(0..screens.size)]
+  tab = open_tab("/?apartment=20")
+  tab.resize(width, height)
+  tab.set_frame_rate(10)
+  for distance in [40.0, 1000.0] {
+    tab.key_down("space")
+    tab.scroll_by(css(".gauges"), 0.0, distance)
+    wait(4.5s)
+    tab.key_up("space")
+    expect_ending_in_view(tab, width, height)
+    tab.click("Try again")
+  }
+}
