@@ -11,6 +11,7 @@ It's written in Stet, whose pages are experimental. It has been tried only in Ch
 - Hold until it's all the way across. If it opens its eyes on a rug, it freezes, and the battery goes on draining.
 - Rugs have tassels, and stairs don't. A fall ends the run, with no stars and no record.
 - Sweeping 45%, 60% and 75% earns a star each. At the end, the board shows the trail and each room's share. A doorway counts toward the room above it or on its left, as a wide screen shows them.
+- The verdict gives the percent swept, and is in view together with the whole board. On an upright phone, the title and the toolbar move to the foot of the page to make room, until the next run.
 - There are 99 apartments, and a link such as `?apartment=12` always gives the same one. The browser keeps your best in each.
 - The floor plans of apartments 1 to 99 never change, since links and saved bests depend on them.
 - Floor that furniture seals off is left out of the target. Floor that only a stairwell cuts off stays out of it too.
@@ -46,6 +47,7 @@ These are only tested:
 - The page keeps time at 60, 144 and 165 frames a second, across long gaps, and when its tab is hidden.
 - The closing picture has each room's name and share in the middle of that room. No tag covers another's letters, in any apartment, on nine sizes of board.
 - The robot is covered just while a press that shuts its eyes is held, through random presses, pauses, restarts and looks at the list. Each way to press is tried after each kind of pause.
+- After a fall or a flat battery, the whole board, the percent, the stars, the headline and both buttons are in view with no scrolling, at 375×553, 360×640, 390×800, 667×375, 844×390 and 1280×600, with and without a touch screen. No test plays a spotless run on the page, so that verdict was only looked at.
 - The board comes back after the browser's GPU restarts, and is scrolled into view for each new run.
 - A bump and a fall sound when they happen or not at all, and never while muted.
 - Saving, including from several tabs.

@@ -357,10 +357,38 @@ aside {
   aside { display: contents }
   .gauges { grid-row: 2; display: grid; grid-template-columns: 1fr 1.3fr; gap: 0.75rem; padding-block: 0.4rem }
   .total { display: flex; align-items: center }
-  .total strong { width: 3rem; font-size: 1.25rem }
+  .total strong { min-width: 3rem; font-size: 1.25rem }
   .total p span { display: none }
   .goals { flex: 1; height: auto; margin: 0 }
   .goals small { top: -0.15rem; font-size: 0 }
   .goals svg { width: 0.85rem; height: 0.85rem }
   .prompt, .verdict { grid-row: 4 }
+}
+
+/* Under the board, or in a short window, the verdict is small enough to be seen with the board. */
+@media (orientation: portrait), (max-height: 690px) {
+  .verdict {
+    display: flex;
+    flex-wrap: wrap;
+    align-items: center;
+    justify-content: center;
+    gap: 0.3rem 0.5rem;
+    padding: 0.4rem 0.5rem;
+  }
+
+  .verdict .stars { font-size: 1.5rem }
+  .verdict h2 { font-size: 1.1rem }
+  .verdict p { font-size: 0.875rem; line-height: 1.3 }
+  .verdict :is(p, .row) { width: 100% }
+}
+
+/* That isn't enough on a short phone, or where buttons for fingers make the toolbar wrap. There the
+   header goes to the very foot of the page, clear of a finger that's still tapping. */
+@media (orientation: portrait) and (max-height: 630px),
+  (orientation: portrait) and (max-width: 480px) and (pointer: coarse) {
+  .game:has(.verdict) { gap: 0.25rem; padding-top: 0.25rem }
+  .game:has(.verdict) .gauges { grid-row: 1 }
+  .game:has(.verdict) .stage { grid-row: 2 }
+  .verdict { grid-row: 3 }
+  .game:has(.verdict) > header { order: 1 }
 }

@@ -79,10 +79,11 @@ pub fn restart() {
   @phase = :ready
   @pace = Pace()
   @button = Button()
-
-  // A small screen has to scroll down to the verdict. The gauges are at the top of the board.
-  Window.scroll_into_view("gauges")
+  show_board()
 }
+
+// On a small screen, the player may have scrolled down. The gauges are at the top of the board.
+fn show_board() { Window.scroll_into_view("gauges") }
 
 task pause_when_away {
   loop {
@@ -117,6 +118,7 @@ fn play(ticks: Int) {
 
 fn finish() {
   @phase = :over
+  show_board()
   if @run.ending() == :fell { sound.tumble() } else { sound.wind_down() }
   percent = stars.score(@run) else return
   played = @number

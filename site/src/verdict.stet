@@ -23,7 +23,11 @@ pub view Verdict(ending: Ending) {
   >
     <Stars earned={game.stars_earned}/>
     <h2 id="verdict">{headline(ending)}</h2>
-    <p>{remark(stars.score(game.run))}</p>
+    <p>
+      <b>"{game.run.cleaning.share().percent()}% swept."</b>
+      " "
+      <span>{remark(stars.score(game.run))}</span>
+    </p>
     <div class="row">
       <button disabled={not @is_settled} on.click={game.restart()}>"Try again"</button>
       <button class="primary" disabled={not @is_settled} on.click={game.visit_next()}>

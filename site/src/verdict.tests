@@ -1,4 +1,4 @@
-import test_tabs { BrowserTab, TestColor, css, open_tab, role, wait }
+import test_tabs { BrowserTab, TestColor, css, open_blank_tab, open_tab, role, wait }
 import ./helpers { color_at, left_alone }
 import ./picture/shapes { in_squares }
 
@@ -120,12 +120,20 @@ const screens: List<(Int, Int, F64)> = [
   (667, 375, 303.0), (844, 390, 417.0), (1280, 600, 732.0),
 ]
 
+// A touch screen gets larger buttons.
+fn open_on(width: Int, height: Int, has_touch_screen: Bool) -> BrowserTab {
+  tab = open_blank_tab()
+  if has_touch_screen { tab.add_touch_screen() }
+  tab.visit("/?apartment=20")
+  tab.resize(width, height)
+  tab.set_frame_rate(10)
+  tab
+}
+
 test "on any screen, the end of a run is all in view, and the page doesn't scroll to show it" {
   set_time_limit(180s)
   (width, height, board_width) = screens[each(0..screens.size)]
-  tab = open_tab("/?apartment=20")
-  tab.resize(width, height)
-  tab.set_frame_rate(10)
+  tab = open_on(width, height, each(false, true))
 
   // The widest best makes the fullest toolbar. A flat battery with no star has the longest remark.
   tab.store(:local, "records", `{"bests":[[20,100]]}`)
@@ -147,9 +155,7 @@ test "on any screen, the end of a run is all in view, and the page doesn't scrol
 test "on any screen, the end of a run comes into view if the player had scrolled away" {
   set_time_limit(120s)
   (width, height, _) = screens[each(0..screens.size)]
-  tab = open_tab("/?apartment=20")
-  tab.resize(width, height)
-  tab.set_frame_rate(10)
+  tab = open_on(width, height, each(false, true))
   for distance in [40.0, 1000.0] {
     tab.key_down("space")
     tab.scroll_by(css(".gauges"), 0.0, distance)
