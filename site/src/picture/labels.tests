@@ -1,4 +1,4 @@
-import test_tabs { TestColor, css, open_tab, wait }
+import test_tabs { BrowserTab, TestColor, css, open_tab, wait }
 import ../generator/apartment { Number }
 import ../helpers { color_at }
 
@@ -129,4 +129,45 @@ test "on a phone that's on its side, one room's share doesn't cover the next one
   // Some of the study's reddish floor shows between its pill and the bathroom's.
   between = List.filled_by(24, i => color_at(tab, 29.5 + 0.25 * F64(i), 8.0))
   expect between[0] == pill and between.any(color => color.r > color.b + 10)
+}
+
+fn fall_in_99_on(width: Int, height: Int) -> BrowserTab {
+  tab = open_tab("/?apartment=99")
+  tab.resize(width, height, pixel_ratio: 2.0)
+  tab.set_frame_rate(10)
+  tab.key_down("space")
+  wait(8s)
+  tab
+}
+
+test "on a phone, no share covers the fallen robot" {
+  set_time_limit(120s)
+  (width, height) = each((390, 800), (375, 553))
+  tab = fall_in_99_on(width, height)
+  scale = tab.bounding_box(css("canvas")).width / 32.0
+
+  // On the turned board it lies 20 squares across and 23.5 down, with the dark all round it.
+  var body = List<TestColor>()
+  for step in 0..12 {
+    (x, y) = ((F64(step) * tau / 12.0).cos(), (F64(step) * tau / 12.0).sin())
+    body.push(tab.color_at(css("canvas"), (20.0 + 0.3 * x) * scale, (23.5 + 0.3 * y) * scale))
+    beside = tab.color_at(css("canvas"), (20.0 + x) * scale, (23.5 + y) * scale)
+    expect beside != pill and beside.r < 100
+  }
+
+  expect body.count(color => color.r > 200) >= 4
+}
+
+test "on a phone, each share stays in its own room after a fall" with Tags = UndrawnTags {} {
+  set_time_limit(120s)
+  (width, height, scale) = each((390, 800, 11.0), (375, 553, 7.5))
+  _ = fall_in_99_on(width, height)
+  expect next_words() == ["Living room 32%", "Bedroom 15%", "Kitchen 0%", "Study 0%", "Bathroom 0%"]
+  to_squares = Sheet(scale, true).squares_per_pixel()
+  for i, call in Tags.draw.calls[Tags.draw.calls.size - 5..] {
+    (across, down) = middle_of(call.args.area)
+    room = Apartment(99).rooms[i].area
+    expect F64(room.left) < down * to_squares < F64(room.right)
+    expect F64(room.top) < 32.0 - across * to_squares < F64(room.bottom)
+  }
 }
