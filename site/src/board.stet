@@ -5,7 +5,7 @@ import ./picture/labels
 import ./picture/pills { Tag }
 import ./picture/scene { Scene }
 import ./picture/scenery { Scenery }
-import ./picture/shapes { Pen }
+import ./picture/shapes { Pen, middle_of }
 import ./rules/floor { columns, rows }
 
 pub view Board() {
@@ -43,8 +43,9 @@ fn animate(canvas: HTMLCanvasElement) {
 fn draw(pen: Pen, scene: Scene, scenery: Scenery) {
   scene.draw_apartment(pen, scenery, game.run)
   square = game.run.robot.at.square()
-  match game.apartment.stairwells.first_where(stairwell => stairwell.has(square)) {
-    some(stairwell) => scene.draw_tumble(pen, game.run, stairwell)
+  fallen = game.apartment.stairwells.first_where(stairwell => stairwell.has(square)).map(middle_of)
+  match fallen {
+    some(foot) => scene.draw_tumble(pen, game.run, foot)
     none => scene.draw_robot(pen, game.run, game.is_covered, game.pace.leftover)
   }
 
@@ -56,7 +57,7 @@ fn draw(pen: Pen, scene: Scene, scenery: Scenery) {
     tags += labels.room_shares(game.apartment.rooms, game.run.cleaning)
   }
 
-  labels.draw(pen, tags)
+  labels.draw(pen, tags, fallen)
 }
 
 // A square is a whole number of pixels across, which leaves no seams between squares.

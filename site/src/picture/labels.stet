@@ -59,7 +59,7 @@ pub fn cry(robot: Point) -> Tag {
   Tag { words: "Eek! Keep holding!", brief: "Eek!", at: in_squares(robot), lift: 2.0 }
 }
 
-pub fn draw(pen: Pen, tags: [Tag]) {
+pub fn draw(pen: Pen, tags: [Tag], fallen: (F64, F64)?) {
   transform = pen.get_transform()
   is_turned = transform.b != 0.0
   sheet = Sheet(transform.a.hypot(transform.b) / window.device_pixel_ratio, is_turned)
@@ -70,7 +70,7 @@ pub fn draw(pen: Pen, tags: [Tag]) {
     pen.scale(sheet.squares_per_pixel(), sheet.squares_per_pixel())
     pen.font = "bold 16px ui-rounded, Arial, sans-serif"
     pen.text_align = :center
-    for pill in sheet.lay_out(tags, words => pen.measure_text(words).width) {
+    for pill in sheet.lay_out(tags, fallen, words => pen.measure_text(words).width) {
       Tags.draw(pen, pill.tag, pill.area)
     }
   })

@@ -34,10 +34,34 @@ fn Sheet.board(self) -> Area {
   Area(0, 0, @pixels(F64(across)), @pixels(F64(down)))
 }
 
-pub fn Sheet.lay_out(self, tags: [Tag], width_of: fn(Str) -> F64) -> List<Pill> {
+// Where a point of the floor is on the board as it's seen, still in squares.
+fn Sheet.as_seen(self, at: (F64, F64)) -> (F64, F64) {
+  if @is_turned { (F64(rows) - at.1, at.0) } else { at }
+}
+
+// A fallen robot is small, and needs a square of the dark on each side to stand out.
+fn Sheet.around_robot(self, at: (F64, F64)) -> Area {
+  (x, y) = @as_seen(at)
+  Area(@pixels(x), @pixels(y), 0, 0).grown(@pixels(1.5))
+}
+
+// `fallen` is where the robot lies, if it has fallen.
+pub fn Sheet.lay_out(
+  self,
+  tags: [Tag],
+  fallen: (F64, F64)?,
+  width_of: fn(Str) -> F64,
+) -> List<Pill> {
   // No tag is left out, and none is cut off unless it's larger than the board.
   claim result.size == tags.size
   claim every pill in result { is_whole_if_it_can_be(pill.area, @board()) }
+
+  // None covers a fallen robot, unless there's no room for a tag either above it or below it.
+  claim if fallen is some(at) {
+    every pill in result {
+      is_clear_if_it_can_be(pill.area, @around_robot(at), @board())
+    }
+  }
 
   var pills = tags.map(tag => @place(tag, width_of(tag.words)))
   for i, tag in tags {
@@ -50,7 +74,7 @@ pub fn Sheet.lay_out(self, tags: [Tag], width_of: fn(Str) -> F64) -> List<Pill> 
 }
 
 fn Sheet.place(self, tag: Tag, words_width: F64) -> Pill {
-  (x, y) = if @is_turned { (F64(rows) - tag.at.1, tag.at.0) } else { tag.at }
+  (x, y) = @as_seen(tag.at)
   width = whole(words_width) + 2 * padding
   wanted = Area(@pixels(x) - width / 2, @pixels(y - tag.lift) - height / 2, width, height)
   Pill { tag, area: slid_onto(@board(), wanted) }
@@ -65,5 +89,14 @@ fn slid_onto(board: Area, pill: Area) -> Area {
 spec fn is_whole_if_it_can_be(pill: Area, board: Area) -> Bool {
   if pill.right - pill.left <= board.right and pill.bottom - pill.top <= board.bottom {
     0 <= pill.left and pill.right <= board.right and 0 <= pill.top and pill.bottom <= board.bottom
+  }
+}
+
+spec fn is_clear_if_it_can_be(pill: Area, robot: Area, board: Area) -> Bool {
+  if height <= robot.top <= board.bottom or 0 <= robot.bottom <= board.bottom - height {
+    pill.right <= robot.left
+      or robot.right <= pill.left
+      or pill.bottom <= robot.top
+      or robot.bottom <= pill.top
   }
 }

@@ -1,5 +1,6 @@
 import ../generator/apartment { Apartment, last_number }
 import ./labels
+import ./shapes { middle_of }
 
 // This is a little wider than bold Arial.
 fn width_of(words: Str) -> F64 {
@@ -15,25 +16,60 @@ fn letters_of(pill: Pill) -> Area {
   Area(pill.area.left + padding, pill.area.top + 8, pill.area.width() - 2 * padding, 16)
 }
 
-test "in every apartment, on a board of any size, each tag's letters are all in view" {
-  number = each(1..=last_number)
-  apartment = Apartment(number)
-  dusty = apartment.start_run().cleaning
-  var spotless = copy dusty, opening = labels.warnings(apartment)
-  for square in dusty.target { spotless.sweep(square) }
-  if number == 1 { opening.push(labels.lesson(apartment)) }
-  closings = [dusty, spotless].map(cleaning => labels.room_shares(apartment.rooms, cleaning))
-
-  sheets = [1.0, 4.25, 5.0, 6.5, 7.5, 9.0, 12.0, 15.0, 30.0].flat_map(scale => [
+fn sheets() -> List<Sheet> {
+  [1.0, 4.25, 5.0, 6.5, 7.5, 9.0, 12.0, 15.0, 30.0].flat_map(scale => [
     Sheet(scale, false),
     Sheet(scale, true),
   ])
-  for sheet in sheets {
-    for tags in closings + [opening] {
-      pills = sheet.lay_out(tags, width_of)
-      for i, pill in pills {
-        expect pill.area.shared_with(sheet.board()) == pill.area
-        expect not pills[..i].any(earlier => pill.area.overlaps(letters_of(earlier)))
+}
+
+// The rooms' tags at their narrowest, and at their widest.
+fn closings_of(apartment: Apartment) -> List<List<Tag>> {
+  dusty = apartment.start_run().cleaning
+  var spotless = copy dusty
+  for square in dusty.target { spotless.sweep(square) }
+  [dusty, spotless].map(cleaning => labels.room_shares(apartment.rooms, cleaning))
+}
+
+fn expect_readable(sheet: Sheet, pills: [Pill]) {
+  for i, pill in pills {
+    expect pill.area.shared_with(sheet.board()) == pill.area
+    expect not pills[..i].any(earlier => pill.area.overlaps(letters_of(earlier)))
+  }
+}
+
+test "in every apartment, on a board of any size, each tag's letters are all in view" {
+  number = each(1..=last_number)
+  apartment = Apartment(number)
+  var opening = labels.warnings(apartment)
+  if number == 1 { opening.push(labels.lesson(apartment)) }
+  for tags in closings_of(apartment) + [opening] {
+    for sheet in sheets() { expect_readable(sheet, sheet.lay_out(tags, none, width_of)) }
+  }
+}
+
+// The middle of a pill, and how far it reaches each way from there, in the floor's own squares.
+fn on_floor(sheet: Sheet, area: Area) -> ((F64, F64), (F64, F64)) {
+  unit = sheet.squares_per_pixel()
+  (x, y) = (middle_of(area).0 * unit, middle_of(area).1 * unit)
+  (across, down) = (F64(area.width()) * unit / 2.0, F64(area.height()) * unit / 2.0)
+  if sheet.is_turned { ((y, 32.0 - x), (down, across)) } else { ((x, y), (across, down)) }
+}
+
+test "after a fall down any stairwell, the robot is in sight, and each share is in its room" {
+  apartment = Apartment(each(1..=last_number))
+  for tags in closings_of(apartment) {
+    for robot in apartment.stairwells.map(middle_of) {
+      for sheet in sheets() {
+        pills = sheet.lay_out(tags, robot, width_of)
+        expect_readable(sheet, pills)
+        for i, pill in pills {
+          ((x, y), (across, down)) = on_floor(sheet, pill.area)
+          room = apartment.rooms[i].area
+          expect (x - robot.0).abs() > across + 1.0 or (y - robot.1).abs() > down + 1.0
+          expect F64(room.left) < x < F64(room.right) and F64(room.top) < y < F64(room.bottom)
+          expect pill.tag.words.ends_with(tags[i].brief)
+        }
       }
     }
   }

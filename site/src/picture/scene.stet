@@ -1,13 +1,13 @@
 // Puts one frame of the picture together.
 import browser
 import math { tau }
-import ../rules/floor { Area, columns, rows }
+import ../rules/floor { columns, rows }
 import ../rules/robot { Heading }
 import ../rules/run { Run, ticks_per_second }
 import ./dust
 import ./paths
 import ./scenery { Scenery }
-import ./shapes { Pen, in_squares, middle_of, placed }
+import ./shapes { Pen, in_squares, placed }
 import ./sparkles { Sparkles }
 import ./vacuum { Face }
 
@@ -54,10 +54,10 @@ const tumble_seconds = 1.2
 pub fn Scene.has_settled(self) -> Bool { @seconds_since_end >= tumble_seconds }
 
 // The robot spins and shrinks, and ends up looking back from the foot of the stairs.
-pub fn Scene.draw_tumble(self, pen: Pen, run: Run, stairwell: Area) {
+pub fn Scene.draw_tumble(self, pen: Pen, run: Run, foot: (F64, F64)) {
   depth = min(1.0, @seconds_since_end / tumble_seconds).sqrt()
   (top_x, top_y) = in_squares(run.robot.at)
-  (foot_x, foot_y) = middle_of(stairwell)
+  (foot_x, foot_y) = foot
   at = (top_x + (foot_x - top_x) * depth, top_y + (foot_y - top_y) * depth)
   placed(pen, at, @angle + 2.5 * tau * depth, () => {
     size = 1.0 - 0.55 * depth
