@@ -18,7 +18,8 @@ It's written in Stet, whose pages are experimental. It has been tried only in Ch
 - Below 10 frames a second the game slows down. A run on such a slow screen still sets a best.
 - P pauses, R starts over and M mutes. Leaving the window or opening the list of apartments pauses too, and lets go of the button. Picking any apartment starts it afresh.
 - A press ends any pause. On bare floor, that press never shuts the eyes, however long it's held, but any later one does. On a rug, it shuts them at once. A press that was shutting them before P or the Pause button, and is still held, goes on shutting them.
-- Where tags would overlap on a small board, a room's is just its percent, and "Stairs!" is just "!".
+- Where tags would overlap on a small board, a room's is just its percent, and "Stairs!" is just "!". A room's is also just its percent where the board's edge would push its middle out of the room.
+- A tag that would cover a fallen robot, or nearly, moves just above or below it.
 - On a touch screen, the browser allows no sound until a finger first lifts.
 
 ## The rules that it keeps
@@ -34,7 +35,7 @@ These are proved, for any floor plan and any presses.
 - **A run ends** exactly when the robot falls, no dust is left or the battery is flat, and then nothing changes. Each tick uses the battery.
 - **Only a finished run that didn't fall has a score,** which is its percent. Stars come at 45%, 60% and 75%. The page notes nothing but a score as a best, and noting one never lowers a best.
 - **No time is lost or gained between frames,** from 10 frames a second up. Each 10 ms is a tick, and what's left of a frame is carried over, to within a trillionth of a tick. A longer gap counts as a tenth of a second, so a slower screen slows the game.
-- **No tag is placed over the board's edge,** unless it's larger than the board. Measuring the board and the words is only tested.
+- **No tag is placed over the board's edge,** unless it's larger than the board, **or over a fallen robot,** unless a tag fits neither above it nor below. Measuring the board and the words, and working out the space round the robot, are only tested.
 
 The proofs stop at site/src/rules, apart from a room's percent, a tag's place and what's noted as a best. That last one relies on Stet's experimental model of a page. They don't cover making an apartment, which presses, frame time or apartment number the page passes to the rules, or what it draws. They say nothing about a call that panics, as one would for coordinates so large that they overflow.
 
@@ -45,7 +46,7 @@ These are only tested:
 - For each square of each target, some series of bounces gets there on one battery.
 - The dots match where the robot then goes.
 - The page keeps time at 60, 144 and 165 frames a second, across long gaps, and when its tab is hidden.
-- The closing picture has each room's name and share in the middle of that room. No tag covers another's letters, in any apartment, on nine sizes of board.
+- The closing picture has each room's name and share in that room. No tag covers another's letters, in any apartment, on nine sizes of board. That holds after a fall down each stairwell too, when every tag is over a square from the robot's middle, and has its own middle in its room.
 - The robot is covered just while a press that shuts its eyes is held, through random presses, pauses, restarts and looks at the list. Each way to press is tried after each kind of pause.
 - After a fall or a flat battery, the whole board, the percent, the stars, the headline and both buttons are in view with no scrolling, at 375×553, 360×640, 390×800, 667×375, 844×390 and 1280×600, with and without a touch screen. No test plays a spotless run on the page, so that verdict was only looked at.
 - The board comes back after the browser's GPU restarts, and is scrolled into view for each new run.

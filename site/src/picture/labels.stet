@@ -35,7 +35,12 @@ fn fill_pill(pen: Pen, color: Str, area: Area) {
 pub fn room_shares(rooms: [Room], cleaning: Cleaning) -> List<Tag> {
   rooms.map(room => {
     share = "{room.percent_swept(cleaning)}%"
-    Tag { words: "{room.purpose.label} {share}", brief: share, at: middle_of(room.area) }
+    Tag {
+      words: "{room.purpose.label} {share}",
+      brief: share,
+      at: middle_of(room.area),
+      room: room.area,
+    }
   })
 }
 

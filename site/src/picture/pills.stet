@@ -1,11 +1,19 @@
 // Where each tag goes. Lengths here are in a tag's own pixels, in which its letters are 16 high,
 // and they run from the top left corner of the board as it's seen.
 import ../rules/floor { Area, columns, rows }
+import ./shapes { middle_of }
 import ./vacuum { ink }
 
 // Some words to write `lift` squares above the point that they're about. `brief` takes their place
-// where there's no room for them.
-pub data Tag { words: Text, brief: Text, at: (F64, F64), color: Text = ink, lift: F64 = 0.0 }
+// where there's no space for them. If it has a `room`, in squares, its middle has to stay there.
+pub data Tag {
+  words: Text,
+  brief: Text,
+  at: (F64, F64),
+  color: Text = ink,
+  lift: F64 = 0.0,
+  room: Area? = none,
+}
 
 // A tag, and the place that it takes up.
 pub data Pill { tag: Tag, area: Area }
@@ -63,27 +71,50 @@ pub fn Sheet.lay_out(
     }
   }
 
-  var pills = tags.map(tag => @place(tag, width_of(tag.words)))
+  var pills = tags.map(tag => @place(tag, width_of(tag.words), fallen))
   for i, tag in tags {
-    if (pills[..i] + pills[i + 1..]).any(other => other.area.overlaps(pills[i].area)) {
-      pills[i] = @place(Tag { ..tag, words: tag.brief }, width_of(tag.brief))
+    is_crowded = (pills[..i] + pills[i + 1..]).any(other => other.area.overlaps(pills[i].area))
+    if is_crowded or @is_out_of_its_room(pills[i]) {
+      pills[i] = @place(Tag { ..tag, words: tag.brief }, width_of(tag.brief), fallen)
     }
   }
 
   pills
 }
 
-fn Sheet.place(self, tag: Tag, words_width: F64) -> Pill {
+fn Sheet.place(self, tag: Tag, words_width: F64, fallen: (F64, F64)?) -> Pill {
   (x, y) = @as_seen(tag.at)
   width = whole(words_width) + 2 * padding
   wanted = Area(@pixels(x) - width / 2, @pixels(y - tag.lift) - height / 2, width, height)
-  Pill { tag, area: slid_onto(@board(), wanted) }
+  var area = slid_onto(@board(), wanted)
+  if fallen is some(at) { area = slid_off(@around_robot(at), area, @board()) }
+  Pill { tag, area }
+}
+
+// The side of a small board can push a long tag a long way.
+fn Sheet.is_out_of_its_room(self, pill: Pill) -> Bool {
+  room = pill.tag.room else return false
+  (left, right) = if @is_turned {
+    (rows - room.bottom, rows - room.top)
+  } else {
+    (room.left, room.right)
+  }
+
+  not (F64(left) < middle_of(pill.area).0 * @squares_per_pixel() < F64(right))
 }
 
 fn slid_onto(board: Area, pill: Area) -> Area {
   left = max(board.left, min(pill.left, board.right - pill.width()))
   top = max(board.top, min(pill.top, board.bottom - pill.height()))
   Area(left, top, pill.width(), pill.height())
+}
+
+// A pill that's over the robot goes just above it or just below it, whichever is nearer.
+fn slid_off(robot: Area, pill: Area, board: Area) -> Area {
+  if not pill.overlaps(robot) { return pill }
+  tops = [robot.top - height, robot.bottom].filter(top => 0 <= top <= board.bottom - height)
+  nearest = tops.min_by(top => (top - pill.top).abs()) else return pill
+  Area(pill.left, nearest, pill.width(), height)
 }
 
 spec fn is_whole_if_it_can_be(pill: Area, board: Area) -> Bool {
