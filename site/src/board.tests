@@ -2,7 +2,7 @@ import test_tabs { BrowserTab, TestColor, css, open_tab, wait }
 import ./generator/apartment { Apartment }
 import ./helpers { color_at, left_alone }
 import ./picture/shapes { in_squares, middle_of, noise }
-import ./rules/floor { Square }
+import ./rules/floor { Area, Square }
 import ./rules/forecast { Forecast }
 import ./rules/robot { Point }
 
@@ -122,4 +122,20 @@ test "a rug has crumbs on it until it's crossed" {
   tab.key_down("space")
   wait(5s)
   expect color_at(tab, x, y).r < 60
+}
+
+// A stripe of the hatching crosses this point. It's a lighter purple than the dots or a rug's
+// pattern.
+fn is_hatched(tab: BrowserTab, square: Square) -> Bool {
+  color = color_at(tab, F64(square.x) + 0.25, F64(square.y) + 0.25)
+  color.b > 90 and color.b - 10 > color.r > color.g
+}
+
+test "in apartment 92, the rug in the top right corner is hatched, and no other is" {
+  set_time_limit(120s)
+  tab = open_tab("/?apartment=92")
+  tab.resize(1280, 800, pixel_ratio: 2.0)
+  wait(100ms)
+  hatched = Apartment(92).rugs.flat_map(rug => rug.squares()).filter(at => is_hatched(tab, at))
+  expect hatched == Area(43, 2, 3, 4).squares()
 }
