@@ -1,8 +1,8 @@
 import test_tabs { BrowserTab, TestColor, css, open_tab, wait }
-import ./generator/apartment { Apartment }
+import ./generator/apartment { Apartment, last_number }
 import ./helpers { color_at, left_alone }
 import ./picture/shapes { in_squares, middle_of, noise }
-import ./rules/floor { Area, Square }
+import ./rules/floor { Area, Ground, Square }
 import ./rules/forecast { Forecast }
 import ./rules/robot { Point }
 
@@ -138,4 +138,28 @@ test "in apartment 92, the rug in the top right corner is hatched, and no other 
   wait(100ms)
   hatched = Apartment(92).rugs.flat_map(rug => rug.squares()).filter(at => is_hatched(tab, at))
   expect hatched == Area(43, 2, 3, 4).squares()
+}
+
+test "floor and rugs are hatched just where they don't count" {
+  set_time_limit(120s)
+  number = each(1..=last_number)
+  run = Apartment(number).start_run()
+  everywhere = Area(0, 0, 48, 32).squares()
+  sealed = everywhere.filter(square => not run.cleaning.target.has(square))
+
+  // Reading pixels is slow, so this takes three squares of each kind, and only a tenth of the
+  // apartments that have no sealed rug.
+  if number % 10 != 0 and not sealed.any(square => run.floor.at(square) == :rug) { return }
+  tab = open_tab("/?apartment={number}")
+  tab.resize(1280, 800)
+
+  // A paused run has no tags in the way.
+  for key in ["space", "p"] { tab.press(key) }
+  wait(50ms)
+  for (squares, is_sealed) in [(sealed, true), (run.cleaning.target.keys(), false)] {
+    for ground in [Ground.bare, Ground.rug] {
+      alike = squares.filter(square => run.floor.at(square) == ground)
+      for i in 0..alike.size by alike.size / 3 + 1 { expect is_hatched(tab, alike[i]) == is_sealed }
+    }
+  }
 }
