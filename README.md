@@ -14,7 +14,7 @@ It's written in Stet, whose pages are experimental. It has been tried only in Ch
 - The verdict gives the percent swept, and is in view together with the whole board. On an upright phone, the title and the toolbar move to the foot of the page to make room, until the next run.
 - There are 99 apartments, and a link such as `?apartment=12` always gives the same one. The browser keeps your best in each.
 - The floor plans of apartments 1 to 99 never change, since links and saved bests depend on them.
-- Floor that furniture seals off is left out of the target. Floor that only a stairwell cuts off stays out of it too.
+- Floor that furniture seals off is left out of the target. Floor that only a stairwell cuts off stays out of it too. What's left out is hatched, whether it's bare or a rug.
 - Below 10 frames a second the game slows down. A run on such a slow screen still sets a best.
 - P pauses, R starts over and M mutes. Leaving the window or opening the list of apartments pauses too, and lets go of the button. Picking any apartment starts it afresh.
 - A press ends any pause. On bare floor, that press never shuts the eyes, however long it's held, but any later one does. On a rug, it shuts them at once. A press that was shutting them before P or the Pause button, and is still held, goes on shutting them.
@@ -44,6 +44,7 @@ These are only tested:
 - Each of the 99 numbers gives the apartment that it always has: every square, the rooms, the furniture and the start. On the page itself, each link is checked by the size of its target.
 - In each apartment, the robot fits at its dock, every room can be reached, the rooms add up to the whole, and the stairs are near a rug but at least two squares from any. The first three seconds are safe. Never pressing earns no star, and a player with exact timing can earn three.
 - For each square of each target, some series of bounces gets there on one battery.
+- Sample squares of floor and rug are hatched just if they're out of the target, in the one apartment with a sealed rug and in nine others.
 - The dots match where the robot then goes.
 - The page keeps time at 60, 144 and 165 frames a second, across long gaps, and when its tab is hidden.
 - The closing picture has each room's name and share in that room. No tag covers another's letters, in any apartment, on nine sizes of board. That holds after a fall down each stairwell too, when every tag is over a square from the robot's middle, and has its own middle in its room.

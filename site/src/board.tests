@@ -124,11 +124,12 @@ test "a rug has crumbs on it until it's crossed" {
   expect color_at(tab, x, y).r < 60
 }
 
-// A stripe of the hatching crosses this point. It's a lighter purple than the dots or a rug's
-// pattern.
+// Hatching is purple, with a stripe across each square's corner that stands out from its middle.
 fn is_hatched(tab: BrowserTab, square: Square) -> Bool {
-  color = color_at(tab, F64(square.x) + 0.25, F64(square.y) + 0.25)
-  color.b > 90 and color.b - 10 > color.r > color.g
+  (x, y) = (F64(square.x), F64(square.y))
+  stripe = color_at(tab, x + 0.25, y + 0.25)
+  is_purple = stripe.b > 90 and stripe.b - 10 > stripe.r > stripe.g
+  is_purple and (color_at(tab, x + 0.5, y + 0.5).g - stripe.g).abs() > 20
 }
 
 test "in apartment 92, the rug in the top right corner is hatched, and no other is" {

@@ -1,7 +1,7 @@
 // What's left to clean, and what's left out of the target.
 import browser
 import ../rules/cleaning { Cleaning }
-import ../rules/floor { Area, Square, columns, rows }
+import ../rules/floor { Area, Ground, Square, columns, rows }
 import ../rules/run { Run }
 import ./shapes { Pen, fill_area, line, noise }
 
@@ -40,13 +40,16 @@ pub fn draw_crumbs(pen: Pen, cleaning: Cleaning) {
   }
 }
 
-pub fn hatch_sealed_floor(pen: Pen, run: Run) {
+pub fn hatch_sealed(pen: Pen, run: Run, ground: Ground) {
+  // A rug shows through its tint, and is still so dark that its stripes have to be light.
+  tint = if ground == :rug { "rgb(156 148 179 / 0.4)" } else { "#9c94b3" }
+  stripe = if ground == :rug { "#c4bcdc" } else { "#756c98" }
   for square in Area(0, 0, columns, rows).squares() {
-    if run.floor.at(square) != :bare or run.cleaning.target.has(square) { continue }
+    if run.floor.at(square) != ground or run.cleaning.target.has(square) { continue }
     (x, y) = (F64(square.x), F64(square.y))
-    fill_area(pen, "#9c94b3", Area(square.x, square.y, 1, 1))
-    line(pen, "#756c98", 0.1, [(x, y + 0.5), (x + 0.5, y)])
-    line(pen, "#756c98", 0.1, [(x + 0.5, y + 1.0), (x + 1.0, y + 0.5)])
+    fill_area(pen, tint, Area(square.x, square.y, 1, 1))
+    line(pen, stripe, 0.1, [(x, y + 0.5), (x + 0.5, y)])
+    line(pen, stripe, 0.1, [(x + 0.5, y + 1.0), (x + 1.0, y + 0.5)])
   }
 }
 

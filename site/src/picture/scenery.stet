@@ -16,13 +16,14 @@ pub data Scenery { floors: HTMLCanvasElement, fixtures: HTMLCanvasElement }
 pub fn Scenery.new(apartment: Apartment, run: Run, scale: Int) -> Scenery {
   floors = layer(scale, pen => {
     for room in apartment.rooms { flooring.draw(pen, room) }
-    dust.hatch_sealed_floor(pen, run)
+    dust.hatch_sealed(pen, run, :bare)
     draw_dock(pen, apartment.dock)
   })
 
   fixtures = layer(scale, pen => {
     draw_walls(pen, apartment, scale)
     for rug in apartment.rugs { dark.draw_rug(pen, rug) }
+    dust.hatch_sealed(pen, run, :rug)
     for stairwell in apartment.stairwells { dark.draw_stairwell(pen, stairwell) }
     for piece in apartment.furniture { furnishings.draw(pen, piece, scale) }
   })
