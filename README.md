@@ -11,7 +11,7 @@ It's written in Stet, whose pages are experimental. It has been tried only in Ch
 - Hold until it's all the way across. If it opens its eyes on a rug, it freezes, and the battery goes on draining.
 - Rugs have tassels, and stairs don't. A fall ends the run, with no stars and no record.
 - Sweeping 45%, 60% and 75% earns a star each. At the end, the board shows the trail and each room's share. A doorway counts toward the room above it or on its left, as a wide screen shows them.
-- The verdict gives the percent swept, and is in view together with the whole board. On an upright phone, the title and the toolbar move to the foot of the page to make room, until the next run.
+- The verdict gives the percent swept, and is in view together with the whole board. On an upright phone, the title and the toolbar move to the foot of the page to make room, until the next run. A narrow window with a mouse does that only if it's short.
 - There are 99 apartments, and a link such as `?apartment=12` always gives the same one. The browser keeps your best in each.
 - The floor plans of apartments 1 to 99 never change, since links and saved bests depend on them.
 - Floor that furniture seals off is left out of the target. Floor that only a stairwell cuts off stays out of it too. What's left out is hatched, whether it's bare or a rug.
@@ -28,7 +28,7 @@ These are proved, for any floor plan and any presses.
 
 - **A square counts once.** The cleaned squares are a set within the target. Each tick cleans exactly the floor and rugs among the nine squares under the robot, unless it has fallen, and going over clean floor doesn't raise the count.
 - **The robot turns at a dark edge only while its sensor is uncovered.** Covered, it turns only at walls and furniture, and moves just as it would with no rugs there. Uncovered, it never rolls onto anything dark, so it never falls. It never rolls into a wall or furniture.
-- **The press that ends a pause on bare floor never makes the robot fall.** It leaves the eyes open for as long as it's held. A press shuts them if it's made on a rug or ends no pause, and no press or release changes what another press does. Telling the rules that the run was paused is only tested.
+- **The press that ends a pause on bare floor never makes the robot fall.** It doesn't shut the eyes, however long it's held, though another press still can. A press shuts them if it's made on a rug or ends no pause, and no press or release changes what another press does. Telling the rules that the run was paused is only tested.
 - **Sealed floor is left out of the target.** The target is exactly the floor and rugs that the brushes touch from the dock, and from places where the robot fits that are joined to the dock by more such places, with no stairs on the way. Unless it falls, the robot is on one of those places all through a run. So a gap that's too narrow seals floor off, and so can a stairwell.
 - **Each tick is one step.** The robot rolls, turns on the spot, or is frozen on a rug. A roll goes the way that it's heading, by 0.065 of a square to within 0.001, and only tipping into the stairs cuts it short. An edge at its side sends it back across, and any other sends it back up or down. The trail is the dock and the place of each turn.
 - **The shares are right,** for the whole floor and for each room. A share counts the target's squares there, and those of them that are clean. Its percent is rounded down, and is 100 exactly when no dust is left there.
