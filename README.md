@@ -6,6 +6,8 @@ It's written in Stet, whose pages are experimental. It has been tried only in Ch
 
 ## Playing
 
+There are two ways to play every apartment, **Quick sweep** and **Deep clean**. This list describes a quick sweep, and a deep clean keeps its rules except as the next one says.
+
 - **Hold Space,** the red button or the board itself to shut the robot's eyes. The first press starts the run.
 - Dots show both ways that it can go at the next dark edge. Choosing between them is all the steering there is, and every doorway has a rug.
 - Hold until it's all the way across. If it opens its eyes on a rug, it freezes, and the battery goes on draining.
@@ -21,6 +23,22 @@ It's written in Stet, whose pages are experimental. It has been tried only in Ch
 - Where tags would overlap on a small board, a room's is just its percent, and "Stairs!" is just "!". A room's is also just its percent where the board's edge would push its middle out of the room.
 - A tag that would cover a fallen robot, or nearly, moves just above or below it.
 - On a touch screen, the browser allows no sound until a finger first lifts.
+
+### Deep clean
+
+- The switch above the board chooses the way to play, and so do Q and D. Switching starts the apartment afresh, and choosing the way that's already on does nothing.
+- `?apartment=12&mode=deep` links to a deep clean. Any other mode, or none, is a quick sweep. A link with no apartment opens the first with no star in that way.
+- **The dash.** From the 151st tick with its eyes shut, the robot takes two steps a tick, along the same path and for no extra battery. A step that ends the run is its last. There's no dash in a run's first 300 ticks, though they count toward the 150.
+- Opening the eyes, however briefly, ends a dash, and so does any pause. The 1.5 seconds then start afresh.
+- A ring round the robot fills while its eyes are shut, and closes just as the dash begins. A dashing robot has streaks behind it.
+- **The dock.** Each square goes into the bin when it's first swept. The robot docks whenever a step takes its middle onto the dock's nine squares from outside them, and it doesn't stop or turn.
+- Docking empties the bin. Those squares are now **kept**, and each adds 0.05 s to the battery, which holds 75 s at most. A docking in the battery's last tick is in time, even in the second step of a dash.
+- The bin's worth is shown in full. A docking shows what the battery really gained, which may be less, or nothing.
+- **The score.** A flat battery or a spotless floor scores all that was swept. A fall scores the kept percent, and has no score before the first docking. Stars come at 60%, 75% and 90%.
+- Each way to play has its own bests. Those saved before there were two are Quick sweep's.
+- The dots stay still on the floor. They stop where the battery would die, allowing for a dash or a docking on the way.
+
+Three rules always hold. A square pays for battery once at most, so every run ends. What's kept was swept, and is never lost. Neither way to play changes the other's bests.
 
 ## The rules that it keeps
 
