@@ -108,9 +108,9 @@ task roll {
 fn play(ticks: Int) {
   stars_before = @stars_earned
   for _ in 0..ticks {
-    move = @run.tick(@is_covered)
-    if move == :bumped { sound.bump() }
-    if move == :shied { sound.squeak() }
+    moves = @run.tick(@is_covered) else break
+    if moves.has(:bumped) { sound.bump() }
+    if moves.has(:shied) { sound.squeak() }
   }
 
   if @stars_earned > stars_before { sound.chime() }

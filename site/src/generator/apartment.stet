@@ -2,7 +2,7 @@
 import random { Rng }
 import ../rules/floor { Area, Floor, Square }
 import ../rules/robot { Heading }
-import ../rules/run { Run, ticks_per_second }
+import ../rules/run { Mode, Run, safe_ticks }
 import ./furniture { Piece }
 import ./layout { Room }
 
@@ -49,14 +49,14 @@ pub fn Apartment.floor(self) -> Floor {
 }
 
 // The robot sets off toward the middle of the living room.
-pub fn Apartment.start_run(self) -> Run {
+pub fn Apartment.start_run(self, mode: Mode = :quick) -> Run {
   room = @living_room()
   heading = Heading {
     is_rightward: 2 * @dock.x < room.left + room.right,
     is_downward: 2 * @dock.y < room.top + room.bottom,
   }
 
-  Run(@floor(), @dock, heading)
+  Run(@floor(), @dock, heading, mode)
 }
 
 fn Apartment.living_room(self) -> Area { @rooms[0].area }
@@ -69,7 +69,7 @@ fn is_open(room: Room, run: Run) -> Bool {
 
 // The press that starts a run also covers the sensor, so a long one mustn't be fatal.
 fn starts_safely(take run: Run) -> Bool {
-  for _ in 0..3 * ticks_per_second { _ = run.tick(true) }
+  for _ in 0..safe_ticks { _ = run.tick(true) }
   run.ending() is none
 }
 

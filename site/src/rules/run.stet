@@ -7,20 +7,35 @@ import ./robot { Heading, Move, Point, Robot }
 pub const ticks_per_second = 100
 pub const full_battery = 75 * ticks_per_second
 
+// A dash comes after this many ticks with the eyes shut, and never in a run's safe first ticks.
+const ticks_to_wind_up = 150
+pub const safe_ticks = 3 * ticks_per_second
+
+// The ways to play. Only a deep clean has the dash, and a dock that does anything.
+pub table Mode | label: Str {
+  quick        | "Quick sweep"
+  deep         | "Deep clean"
+}
+
 pub type Ending = drained | fell | spotless
 
 pub type Run {
+  pub readonly mode: Mode,
   pub readonly floor: Floor,
   pub readonly robot: Robot,
   pub readonly cleaning: Cleaning,
   // This is in ticks.
   pub readonly battery: Int,
+  // How many ticks have been played, and how many of the latest had the eyes shut with no break.
+  pub readonly ticks: Int = 0,
+  pub readonly shut_ticks: Int = 0,
   // The dock, and then each point where the robot turned.
   pub readonly trail: List<Point>,
   // The squares that the robot's middle can get to, of which the first is its dock.
   spots: ProofOnly<List<Square>>,
 }
   claim 0 <= @battery <= full_battery
+  claim 0 <= @shut_ticks <= @ticks
   // Unless it has fallen, the robot is on one of the spots, and no step leads off them.
   claim @spots.has(@robot.at.square()) or @floor.at(@robot.at.square()) == :stairs
   claim every spot in @spots { reach.leads_only_to(@floor, spot, @spots) }
@@ -34,17 +49,26 @@ pub type Run {
   claim @spots.size > 0
     and if @floor.has_room_at(@spots[0]) { @floor.has_room_at(@robot.at.square()) }
 
-pub fn Run.new(floor: Floor, dock: Square, heading: Heading) -> Run {
+pub fn Run.new(floor: Floor, dock: Square, heading: Heading, mode: Mode = :quick) -> Run {
   claim result.cleaning.target == reach.brushed_from(floor, reach.spots_from(floor, dock))
   claim result.cleaning.cleaned.is_empty()
   claim result.robot.at.square() == dock and result.floor == floor
   claim result.spots == reach.spots_from(floor, dock) and result.robot.heading == heading
   claim result.battery == full_battery and result.trail == [result.robot.at]
+  claim result.mode == mode and result.ticks == 0
 
   robot = Robot(dock, heading)
   spots = reach.spots_from(floor, dock)
   cleaning = Cleaning(reach.brushed_from(floor, spots))
-  Run { floor, robot, cleaning, battery: full_battery, trail: [robot.at], spots: proof_only(spots) }
+  Run {
+    mode,
+    floor,
+    robot,
+    cleaning,
+    battery: full_battery,
+    trail: [robot.at],
+    spots: proof_only(spots),
+  }
 }
 
 pub fn Run.ending(self) -> Ending? {
@@ -73,15 +97,49 @@ pub fn Run.seconds_left(self) -> Int {
   @battery.ceil_div(ticks_per_second)
 }
 
-// Plays one tick. Gives none, and changes nothing, once the run has ended.
-pub fn Run.tick(edit self, is_covered: Bool) -> Move? {
+// How many more ticks the eyes have to stay shut before a dash. A quick sweep never has one.
+pub fn Run.ticks_until_dash(self) -> Int? {
+  if @mode == :quick { return none }
+  max(0, max(ticks_to_wind_up - @shut_ticks, safe_ticks - @ticks))
+}
+
+// Whether the next tick is a dash.
+pub fn Run.dashes(self, is_covered: Bool) -> Bool {
+  claim result == (@mode == :deep and is_covered and @shut_ticks >= 150 and @ticks >= 300)
+
+  is_covered and @ticks_until_dash() == 0
+}
+
+// This is for a break that comes between two ticks, such as a pause.
+pub fn Run.break_dash(edit self) {
+  claim identical(self, Run { ..old self, shut_ticks: 0 })
+
+  @shut_ticks = 0
+}
+
+// Plays one tick, and gives the move that each of its steps made. Gives none, and changes nothing,
+// once the run has ended.
+pub fn Run.tick(edit self, is_covered: Bool) -> List<Move>? {
   claim (result is none) == (old @ending() is not none)
   claim if result is none { identical(self, old self) } else { @battery == old @battery - 1 }
   claim identical(@floor, old @floor) and identical(@cleaning.target, old @cleaning.target)
-  claim @spots == old @spots
+  claim @spots == old @spots and @mode == old @mode
+  claim if result is not none {
+    @ticks == old @ticks + 1 and @shut_ticks == (if is_covered { old @shut_ticks + 1 } else { 0 })
+  }
 
-  // The robot takes exactly one step, so all that `Robot.step` claims is true of a tick.
-  claim if result is some(made) { (@robot, made) == (old @robot).stepped(@floor, is_covered) }
+  // The robot takes one step, and in a dash a second, unless the first has ended the run. So all
+  // that `Robot.step` claims is true of each, and a dash's path is the same as any other.
+  spec first = (old @robot).stepped(old @floor, is_covered)
+  spec second = first.0.stepped(old @floor, is_covered)
+  spec takes_two = (old self).dashes(is_covered) and (old self).goes_on_from(first.0.at.square())
+  claim if result is some(moves) {
+    if takes_two {
+      @robot == second.0 and moves == [first.1, second.1]
+    } else {
+      @robot == first.0 and moves == [first.1]
+    }
+  }
 
   // It never rolls into a wall or furniture, or onto the dark while it can see.
   claim if @robot.at != old @robot.at {
@@ -90,20 +148,23 @@ pub fn Run.tick(edit self, is_covered: Bool) -> Move? {
   }
 
   // The trail gains the place of each turn, and nothing else.
-  claim if @robot.heading == old @robot.heading {
-    @trail == old @trail
-  } else {
-    @trail == old @trail + [@robot.at]
+  claim if result is not none {
+    @trail == old @trail + turn_between(old @robot, first.0) + turn_between(first.0, @robot)
   }
 
   // Only something solid turns a covered robot, and a robot that can see never falls.
-  claim if is_covered and @robot.heading != old @robot.heading { result == some(Move.bumped) }
+  claim if result is some(moves) {
+    if is_covered and @robot.heading != old @robot.heading { moves.has(:bumped) }
+  }
+
   claim if not is_covered and @ending() is some(:fell) { old @ending() is some(:fell) }
 
   // What's clean stays clean, and nothing is cleaned from a distance.
   claim every square in old @cleaning.cleaned { @cleaning.cleaned.has(square) }
   claim every square in @cleaning.cleaned {
-    (old @cleaning.cleaned).has(square) or @robot.at.square().is_within_one_of(square)
+    (old @cleaning.cleaned).has(square)
+      or first.0.at.square().is_within_one_of(square)
+      or @robot.at.square().is_within_one_of(square)
   }
 
   // Unless it has just fallen, the robot leaves no dust under its brushes.
@@ -111,22 +172,50 @@ pub fn Run.tick(edit self, is_covered: Bool) -> Move? {
     @cleaning.is_clean_around(@robot.at.square())
   }
 
-  // No floor that it brushes goes uncounted for having been left out of the target.
-  claim if result is not none and @ending() != :fell {
-    every square: Square {
-      if @robot.at.square().is_within_one_of(square) and @floor.at(square) is :bare | :rug {
-        @cleaning.cleaned.has(square)
-      }
-    }
+  // No floor that it brushes in either step goes uncounted for having been left out of the target.
+  claim if result is not none {
+    @has_counted_around(first.0.at.square()) and @has_counted_around(@robot.at.square())
   }
 
   if @ending() is not none { return none }
+  is_dash = @dashes(is_covered)
   @battery -= 1
+  @ticks += 1
+  @shut_ticks = if is_covered { @shut_ticks + 1 } else { 0 }
+  var moves: List<Move> = [@step(is_covered)]
+
+  // The battery has paid for the whole tick, so it can't go flat between the two steps.
+  if is_dash and @ending() is none | some(:drained) { moves.push(@step(is_covered)) }
+  moves
+}
+
+fn Run.step(edit self, is_covered: Bool) -> Move {
+  proved require @floor.at(@robot.at.square()) != :stairs
+
   proof robot_stays_in_reach(@floor, @spots, @robot, is_covered)
   move = @robot.step(@floor, is_covered)
   if move is :bumped | :shied { @trail.push(@robot.at) }
   if @floor.at(@robot.at.square()) != :stairs { @cleaning.sweep(@robot.at.square()) }
   move
+}
+
+// Whether a step to this square would neither be a fall nor sweep up the last of the dust.
+spec fn Run.goes_on_from(self, middle: Square) -> Bool {
+  @floor.at(middle) != :stairs and any square in @cleaning.target {
+    not @cleaning.cleaned.has(square) and not middle.is_within_one_of(square)
+  }
+}
+
+spec fn turn_between(before: Robot, after: Robot) -> [Point] {
+  if after.heading == before.heading { [] } else { [after.at] }
+}
+
+spec fn Run.has_counted_around(self, middle: Square) -> Bool {
+  @floor.at(middle) == :stairs or every square: Square {
+    if middle.is_within_one_of(square) and @floor.at(square) is :bare | :rug {
+      @cleaning.cleaned.has(square)
+    }
+  }
 }
 
 // The search for the target agrees with how the robot really moves: unless it falls, it never
