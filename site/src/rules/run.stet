@@ -1,5 +1,5 @@
 // One outing of the robot, from its dock until its battery dies, it falls, or no dust is left.
-import ./cleaning { Cleaning }
+import ./cleaning { Cleaning, Share }
 import ./floor { Floor, Square }
 import ./reach
 import ./robot { Heading, Move, Point, Robot }
@@ -11,6 +11,9 @@ pub const full_battery = 75 * ticks_per_second
 const ticks_to_wind_up = 150
 pub const safe_ticks = 3 * ticks_per_second
 
+// What each square in the bin adds to the battery.
+const ticks_per_square = 5
+
 // The ways to play. Only a deep clean has the dash, and a dock that does anything.
 pub table Mode | label: Str {
   quick        | "Quick sweep"
@@ -19,9 +22,14 @@ pub table Mode | label: Str {
 
 pub type Ending = drained | fell | spotless
 
+// The tick in which the robot docked, how many squares were swept by then, and how many ticks the
+// battery gained.
+pub data Docking { tick: Int, kept: Int, gain: Int }
+
 pub type Run {
   pub readonly mode: Mode,
   pub readonly floor: Floor,
+  pub readonly dock: Square,
   pub readonly robot: Robot,
   pub readonly cleaning: Cleaning,
   // This is in ticks.
@@ -29,6 +37,7 @@ pub type Run {
   // How many ticks have been played, and how many of the latest had the eyes shut with no break.
   pub readonly ticks: Int = 0,
   pub readonly shut_ticks: Int = 0,
+  pub readonly last_docking: Docking? = none,
   // The dock, and then each point where the robot turned.
   pub readonly trail: List<Point>,
   // The squares that the robot's middle can get to, of which the first is its dock.
@@ -36,6 +45,12 @@ pub type Run {
 }
   claim 0 <= @battery <= full_battery
   claim 0 <= @shut_ticks <= @ticks
+  // What's kept was swept, and a quick sweep never docks.
+  claim 0 <= kept_at(@last_docking) <= @cleaning.cleaned.size
+  claim @mode == :deep or @last_docking is none
+  // However often the robot docks, all the time that it has had or has left is its first 75 seconds
+  // and at most 0.05 for each kept square.
+  claim @ticks + @battery <= 7500 + 5 * kept_at(@last_docking)
   // Unless it has fallen, the robot is on one of the spots, and no step leads off them.
   claim @spots.has(@robot.at.square()) or @floor.at(@robot.at.square()) == :stairs
   claim every spot in @spots { reach.leads_only_to(@floor, spot, @spots) }
@@ -56,6 +71,7 @@ pub fn Run.new(floor: Floor, dock: Square, heading: Heading, mode: Mode = :quick
   claim result.spots == reach.spots_from(floor, dock) and result.robot.heading == heading
   claim result.battery == full_battery and result.trail == [result.robot.at]
   claim result.mode == mode and result.ticks == 0
+  claim result.dock == dock and result.last_docking is none
 
   robot = Robot(dock, heading)
   spots = reach.spots_from(floor, dock)
@@ -63,6 +79,7 @@ pub fn Run.new(floor: Floor, dock: Square, heading: Heading, mode: Mode = :quick
   Run {
     mode,
     floor,
+    dock,
     robot,
     cleaning,
     battery: full_battery,
@@ -97,6 +114,23 @@ pub fn Run.seconds_left(self) -> Int {
   @battery.ceil_div(ticks_per_second)
 }
 
+fn kept_at(docking: Docking?) -> Int { docking?.kept else 0 }
+
+// The share that was swept at the last docking.
+pub fn Run.kept(self) -> Share {
+  claim result.target == @cleaning.target.size
+  claim result.cleaned == (if @last_docking is some(docking) { docking.kept } else { 0 })
+
+  Share { ..@cleaning.share(), cleaned: kept_at(@last_docking) }
+}
+
+// What the squares that have been swept since then are worth, in ticks of battery.
+pub fn Run.bin_worth(self) -> Int {
+  claim result == 5 * (@cleaning.cleaned.size - @kept().cleaned) and result >= 0
+
+  ticks_per_square * (@cleaning.cleaned.size - kept_at(@last_docking))
+}
+
 // How many more ticks the eyes have to stay shut before a dash. A quick sweep never has one.
 pub fn Run.ticks_until_dash(self) -> Int? {
   if @mode == :quick { return none }
@@ -121,9 +155,9 @@ pub fn Run.break_dash(edit self) {
 // once the run has ended.
 pub fn Run.tick(edit self, is_covered: Bool) -> List<Move>? {
   claim (result is none) == (old @ending() is not none)
-  claim if result is none { identical(self, old self) } else { @battery == old @battery - 1 }
+  claim if result is none { identical(self, old self) }
   claim identical(@floor, old @floor) and identical(@cleaning.target, old @cleaning.target)
-  claim @spots == old @spots and @mode == old @mode
+  claim @spots == old @spots and @mode == old @mode and @dock == old @dock
   claim if result is not none {
     @ticks == old @ticks + 1 and @shut_ticks == (if is_covered { old @shut_ticks + 1 } else { 0 })
   }
@@ -138,6 +172,22 @@ pub fn Run.tick(edit self, is_covered: Bool) -> List<Move>? {
       @robot == second.0 and moves == [first.1, second.1]
     } else {
       @robot == first.0 and moves == [first.1]
+    }
+  }
+
+  // A tick uses one of the battery's, even in a dash. If either step docks, each square that's
+  // newly kept pays five, as far as the battery has room. Nothing that's kept is ever lost.
+  claim kept_at(@last_docking) >= kept_at(old @last_docking)
+  claim if result is not none {
+    @battery
+      == min(7500, old @battery - 1 + 5 * (kept_at(@last_docking) - kept_at(old @last_docking)))
+  }
+
+  claim if result is not none {
+    if @docks_between(old @robot, first.0) or @docks_between(first.0, @robot) {
+      @last_docking?.tick == @ticks and kept_at(@last_docking) >= old @cleaning.cleaned.size
+    } else {
+      @last_docking == old @last_docking
     }
   }
 
@@ -192,11 +242,44 @@ pub fn Run.tick(edit self, is_covered: Bool) -> List<Move>? {
 fn Run.step(edit self, is_covered: Bool) -> Move {
   proved require @floor.at(@robot.at.square()) != :stairs
 
+  // A docking keeps all that's swept, this step's squares included, and records the real gain.
+  claim @last_docking
+    == if @docks_between(old @robot, @robot) {
+      some(Docking { tick: @ticks, kept: @cleaning.cleaned.size, gain: @battery - old @battery })
+    } else {
+      old @last_docking
+    }
+
+  was_on_dock = @is_on_dock()
   proof robot_stays_in_reach(@floor, @spots, @robot, is_covered)
   move = @robot.step(@floor, is_covered)
   if move is :bumped | :shied { @trail.push(@robot.at) }
-  if @floor.at(@robot.at.square()) != :stairs { @cleaning.sweep(@robot.at.square()) }
+  if @floor.at(@robot.at.square()) == :stairs { return move }
+  @cleaning.sweep(@robot.at.square())
+  if @mode == :deep and @is_on_dock() and not was_on_dock { @empty_bin() }
   move
+}
+
+fn Run.is_on_dock(self) -> Bool { @dock.footprint().has(@robot.at.square()) }
+
+fn Run.empty_bin(edit self) {
+  proved require @mode == :deep
+
+  gain = min(@bin_worth(), full_battery - @battery)
+  @battery += gain
+  @last_docking = Docking { tick: @ticks, kept: @cleaning.cleaned.size, gain }
+}
+
+spec fn Run.docks_between(self, before: Robot, after: Robot) -> Bool {
+  @mode == :deep
+    and not @dock.is_within_one_of(before.at.square())
+    and @dock.is_within_one_of(after.at.square())
+    and @floor.at(after.at.square()) != :stairs
+}
+
+// Each tick adds one to `ticks`, so this is as many as any run can last.
+pub proof fn every_run_ends(run: Run) {
+  claim if run.ticks >= 7500 + 5 * run.cleaning.target.size { run.ending() is not none }
 }
 
 // Whether a step to this square would neither be a fall nor sweep up the last of the dust.
