@@ -46,7 +46,7 @@ pub view Directory() {
 }
 
 view Door(number: Number, on.choose) {
-  live earned = game.records.stars_in(number)
+  live earned = game.records.stars_in(number, game.run.mode)
 
   <button
     class="door plain"

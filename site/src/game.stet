@@ -30,7 +30,7 @@ pub live stars_earned = stars.so_far(@run)
 
 // A link names its apartment. Otherwise the player goes on from the first that has no star.
 fn first_number() -> Number {
-  linked_number() else all_numbers().first_where(number => @records.stars_in(number) == 0) else 1
+  linked_number() else all_numbers().first_where(number => @records.stars_in(number, :quick) == 0) else 1
 }
 
 fn linked_number() -> Number? { Number.of(try router.query("apartment")?.to_int()) }

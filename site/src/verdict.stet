@@ -45,8 +45,8 @@ table headline(ending: Ending) -> Str {
 
 fn remark(score: Int?) -> Text {
   percent = score else return "A fall earns no stars. Rugs have tassels, and stairs don't."
-  earned = stars.for_percent(percent)
-  goal = stars.goals.get(earned) else return "All three stars. What a brave little vacuum!"
+  earned = stars.for_percent(:quick, percent)
+  goal = stars.goals(:quick).get(earned) else return "All three stars. What a brave little vacuum!"
   if earned == 0 {
     return "Sweep {goal}% for a star. Hold the button at a door's rug to change rooms."
   }

@@ -1,6 +1,7 @@
 // Plays the apartments with simple players, to check that choosing edges well is what pays.
+import random
 import ../rules/robot { Heading, Robot }
-import ../rules/run { Run }
+import ../rules/run { Mode, Run }
 import ../rules/stars
 import ./apartment { Apartment, Number, last_number }
 
@@ -37,18 +38,18 @@ fn play_thoughtfully(number: Number, foresight: Int) -> Int {
   stars_for(run)
 }
 
-fn play_idly(number: Number) -> Int {
-  var run = Apartment(number).start_run()
+fn play_idly(number: Number, mode: Mode) -> Int {
+  var run = Apartment(number).start_run(mode)
   while run.tick(false) is not none {}
   stars_for(run)
 }
 
 fn stars_for(run: Run) -> Int {
-  stars.for_percent(stars.score(run) else panic("the robot fell"))
+  stars.for_percent(run.mode, stars.score(run) else panic("the robot fell"))
 }
 
 test "someone who never presses the button gets no star" {
-  expect play_idly(each(1..=last_number)) == 0
+  expect play_idly(each(1..=last_number), each(Mode.quick, Mode.deep)) == 0
 }
 
 test "three stars can be won in every apartment, by looking from two to eight seconds ahead" {
@@ -56,6 +57,28 @@ test "three stars can be won in every apartment, by looking from two to eight se
   number: Number = each(1..=last_number)
   foresights = List.filled_by(25, attempt => 200 + (200 + 37 * attempt) % 600)
   expect foresights.any(foresight => play_thoughtfully(number, foresight) == 3)
+}
+
+// Whether keeping the eyes shut would send the robot down the stairs in the next tick.
+fn is_at_brink(run: Run) -> Bool {
+  once = run.robot.after_step(run.floor, true)
+  [once, once.after_step(run.floor, true)].any(robot => run.floor.at(robot.at.square()) == :stairs)
+}
+
+// This player dashes everywhere, and lets go only for the stairs and for a few rugs, at random.
+fn play_boldly(take run: Run, seed: Int) -> Int {
+  var rng = random.new(seed)
+  while run.ending() is none {
+    _ = run.tick(not (is_at_brink(run) or (is_at_dark_edge(run) and rng.below(8) == 0)))
+  }
+
+  stars.so_far(run)
+}
+
+test "three stars can be won in a deep clean of every apartment" {
+  set_time_limit(120s)
+  start = Apartment(each(1..=last_number)).start_run(:deep)
+  expect List.filled_by(300, i => i).any(seed => play_boldly(start, seed) == 3)
 }
 
 test "someone who never lets go ends up down the stairs, with no score" {

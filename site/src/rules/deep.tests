@@ -4,6 +4,7 @@ import ../generator/apartment { Apartment, Number, last_number }
 import ./floor { Area, Floor, Square }
 import ./robot { Heading, Robot }
 import ./run { Docking, Mode, Run }
+import ./stars
 
 // Plays on until this many ticks have passed since the first press, or the run ends.
 fn play_until(edit run: Run, ticks: Int, is_covered: Bool) {
@@ -26,6 +27,7 @@ test "held from the start, the robot dashes only after three seconds" {
   (mode, ticks) = each((Mode.deep, 325), (Mode.quick, 350))
   run = played(20, mode, 0, to_the_end)
   expect run.ending() == :fell and run.ticks == ticks and run.cleaning.cleaned.size == 87
+  expect stars.score(run) is none
 }
 
 test "the first three seconds are safe in every apartment" {
@@ -76,6 +78,7 @@ test "left alone in apartment 1, the robot docks eight times, and lasts 90.6 sec
   while run.tick(false) is not none { dockings.add(run.last_docking) }
   expect dockings.size == 8 and run.last_docking?.tick == 8019 and run.last_docking?.gain == 0
   expect run.ending() == :drained and run.ticks == 9060 and run.cleaning.cleaned.size == 313
+  expect stars.score(run) == 27 and stars.so_far(run) == 0
 
   quick = played(1, :quick, to_the_end, to_the_end)
   expect quick.ticks == 7500 and quick.cleaning.cleaned.size == 312 and quick.last_docking is none
@@ -111,6 +114,19 @@ test "a docking in the battery's last tick is in time, and a later one isn't" {
   expect saved.ending() is none and saved.battery == 3245
   late = frozen_until(5544)
   expect late.ending() == :drained and late.ticks == 8771 and late.cleaning.cleaned.size == 912
+  expect stars.score(late) == 80 and stars.so_far(late) == 2
+}
+
+test "a fall loses only the bin" {
+  run = played(1, :deep, 600, to_the_end)
+  expect run.ending() == :fell and run.ticks == 7207
+  expect run.cleaning.cleaned.size == 994 and run.kept().cleaned == 940
+  expect stars.score(run) == 82 and stars.so_far(run) == 2
+
+  // What was swept here would have earned a star.
+  other = played(3, :deep, 2500, to_the_end)
+  expect other.ending() == :fell and other.ticks == 6250 and other.cleaning.share().percent() == 70
+  expect stars.score(other) == 59 and stars.so_far(other) == 0
 }
 
 // A deep clean as the rules tell it, with a set for the bin. It shares only how the robot moves.
@@ -174,4 +190,9 @@ test "a run matches a plain model to its end, through random holds and pauses" {
       expect run.kept().cleaned == model.kept.size and run.bin_worth() == 5 * model.bin.size
     }
   }
+
+  has_fallen = start.floor.at(model.robot.at.square()) == :stairs
+  counted = model.kept.size + (if has_fallen { 0 } else { model.bin.size })
+  expect stars.score(run)
+    == (if counted > 0 { some(100 * counted / start.cleaning.target.size) } else { none })
 }
