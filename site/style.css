@@ -247,8 +247,27 @@ aside {
 
 /* The toolbar and the list of apartments */
 
+.modes {
+  padding: 0;
+}
+
+.modes kbd {
+  color: inherit;
+}
+
+.modes button {
+  gap: 0.4rem;
+  white-space: nowrap;
+}
+
+.modes button[aria-pressed="true"] {
+  background: var(--ink);
+  color: white;
+}
+
 .toolbar {
   --gap: 0.25rem;
+  margin-left: auto;
 }
 
 .toolbar > b {
@@ -330,6 +349,21 @@ aside {
 .tasseled { border-inline: 3px dotted #fff8e7; background: #121016 }
 .hatched { background: repeating-linear-gradient(135deg, #9c94b3 0 5px, #756c98 5px 7px) }
 
+/* On a small screen, the title and the best take two lines each, which leaves room for the switch. */
+@media (orientation: portrait), (max-width: 1000px), (max-height: 580px) {
+  .game > header { column-gap: 0.5rem }
+  h1 { font-size: 1rem; line-height: 1.1 }
+  h1 em { display: block }
+  .modes button { gap: 0.25rem; padding-inline: 0.4rem; font-size: 0.8125rem }
+  .toolbar { --gap: 0.125rem }
+  .toolbar > b { width: min-content; margin-right: 0.25rem; line-height: 1.1; text-align: center }
+  .toolbar > button:not(.icon) { gap: 0.25rem; padding-inline: 0.5rem }
+}
+
+@media (pointer: coarse) {
+  .modes kbd { display: none }
+}
+
 /* A short window keeps the button in view by leaving out the rooms until the run is over. */
 @media (orientation: landscape) and (max-height: 690px) {
   aside:has(.prompt) .rooms { display: none }
@@ -351,7 +385,8 @@ aside {
     padding: 0.5rem 0.75rem 1.5rem;
   }
 
-  .game > header { justify-content: center; row-gap: 0 }
+  .game > header { justify-content: space-around; row-gap: 0.125rem }
+  .toolbar { margin-left: 0 }
   .stage { grid-row: 3; justify-self: center; width: min(100%, max(15rem, (100svh - 18rem) / 1.5)) }
   .stage canvas { aspect-ratio: 2 / 3 }
   aside { display: contents }
@@ -363,6 +398,23 @@ aside {
   .goals small { top: -0.15rem; font-size: 0 }
   .goals svg { width: 0.85rem; height: 0.85rem }
   .prompt, .verdict { grid-row: 4 }
+}
+
+/* A short phone has no height to spare, so its gauges go beside the board. */
+@media (orientation: portrait) and (max-height: 639px) {
+  .game { grid-template-columns: minmax(0, 15rem) minmax(5.5rem, 1fr); gap: 0.25rem 0.5rem; padding-top: 0.25rem }
+  .game > *, aside > * { grid-column: 1 / -1 }
+  .stage { grid-area: 2 / 1 }
+  .gauges { grid-area: 2 / 2; grid-template-columns: minmax(0, 1fr); align-content: space-evenly; padding-inline: 0.5rem }
+  .total { display: block }
+  .total strong { font-size: 1.75rem }
+  .goals { margin-top: 0.25rem }
+  .battery { flex-wrap: wrap; gap: 0.2rem }
+  .battery .bar { flex-basis: 100% }
+  .battery b { text-align: left }
+  .prompt, .verdict { grid-row: 3 }
+  .prompt { gap: 0.15rem }
+  .blindfold { height: 3rem }
 }
 
 /* Under the board, or in a short window, the verdict is small enough to be seen with the board. */
@@ -384,11 +436,16 @@ aside {
 
 /* That isn't enough on a short phone, or where buttons for fingers make the toolbar wrap. There the
    header goes to the very foot of the page, clear of a finger that's still tapping. */
-@media (orientation: portrait) and (max-height: 630px),
+@media (orientation: portrait) and (max-height: 639px),
   (orientation: portrait) and (max-width: 480px) and (pointer: coarse) {
   .game:has(.verdict) { gap: 0.25rem; padding-top: 0.25rem }
   .game:has(.verdict) .gauges { grid-row: 1 }
   .game:has(.verdict) .stage { grid-row: 2 }
   .verdict { grid-row: 3 }
   .game:has(.verdict) > header { order: 1 }
+}
+
+@media (orientation: portrait) and (max-height: 639px) {
+  .game:has(.verdict) .stage { grid-row: 1 }
+  .verdict { grid-row: 2 }
 }

@@ -7,12 +7,12 @@ import ./picture/labels { CanvasTags, Tags }
 import ./report
 import ./rules/records { Records }
 import ./rules/stars
-import ./toolbar { Toolbar }
+import ./toolbar { Modes, Toolbar }
 import ./verdict { Verdict }
 
 with Tags = CanvasTags {}
 
-// Whatever notes a best, it notes only a score, which an unfinished run or a fall doesn't have.
+// Whatever notes a best, it notes only a score, which an unfinished run doesn't have.
 claim before Records.note(_, _, percent) {
   any stars.score returned some(score) { score == percent }
 }
@@ -20,11 +20,13 @@ claim before Records.note(_, _, percent) {
 view Page() {
   <main
     class="game light"
+    class.deep={game.mode == :deep}
     on.keydown={if event.key == " " { controls.hold_key(event) } else { toolbar.press_key(event) }}
     on.keyup={controls.release_key(event)}
   >
     <header>
       <h1>"Eyes Shut, " <em>"Little Vacuum"</em></h1>
+      <Modes/>
       <Toolbar/>
     </header>
     <div class="stage"><HoldArea><Board/></HoldArea></div>

@@ -1,5 +1,6 @@
 import test_tabs { css, open_tab, role, wait }
 import ./generator/apartment { Apartment }
+import ./helpers { expect_in_view, open_on, screens }
 import ./rules/run { Run }
 
 with test_tabs
@@ -80,6 +81,27 @@ test "the whole board and the button are in view on any screen" {
       bounds = tab.bounding_box(part)
       expect bounds.y + bounds.height <= F64(height)
     }
+  }
+}
+
+test "in play, the switch, the figures, the board and the button are in view, best or no best" {
+  set_time_limit(180s)
+  (width, height, board_width) = screens[each(0..screens.size)]
+  tab = open_on("/?apartment=88", width, height, each(false, true))
+  for (way, slot) in [("Deep clean", "deep_records"), ("Quick sweep", "records")] {
+    tab.click(way)
+    tab.key_down("space")
+    for bests in ["[]", "[[88,100]]"] {
+      tab.store(:local, slot, "\{\"bests\":{bests}}")
+      wait(100ms)
+      expect tab.is_visible("Best 100%") == (bests != "[]")
+      parts = ["header button", ".total strong", ".battery b", "canvas", ".prompt p", ".blindfold"]
+      expect_in_view(tab, parts, 11, width, height)
+      expect tab.bounding_box(css("canvas")).width >= board_width
+      expect tab.bounding_box(css("main")).y == 0.0 and not tab.overflows_horizontally(css("html"))
+    }
+
+    tab.key_up("space")
   }
 }
 

@@ -27,7 +27,10 @@ pub view Directory() {
       on.close={@is_open = false}
     >
       <header>
-        <hgroup><h2>"Pick an apartment"</h2><p>"The first few have the fewest stairs."</p></hgroup>
+        <hgroup>
+          <h2>"Pick an apartment"</h2>
+          <p>"The first few have the fewest stairs. The stars are {game.mode.label}'s."</p>
+        </hgroup>
         <button on.click={@is_open = false}>"Close"</button>
       </header>
       <div class="doors">
@@ -46,7 +49,7 @@ pub view Directory() {
 }
 
 view Door(number: Number, on.choose) {
-  live earned = game.records.stars_in(number, game.run.mode)
+  live earned = game.records.stars_in(number, game.mode)
 
   <button
     class="door plain"

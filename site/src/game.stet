@@ -5,17 +5,21 @@ import ./generator/apartment { Apartment, Number, all_numbers }
 import ./rules/button { Button, Holder }
 import ./rules/pace { Pace }
 import ./rules/records { Records }
+import ./rules/run { Mode }
 import ./rules/stars
 import ./sound
 
 pub type Phase = ready | rolling | paused | over
 
-live saved = storage.slot("records", Records())
-pub live records = @saved.value
+// Each way to play has a slot of its own, so a tab from before there were two can't drop any bests.
+live saved_quick = storage.slot("records", Records())
+live saved_deep = storage.slot("deep_records", Records())
+pub live records = if @mode == :deep { @saved_deep.value } else { @saved_quick.value }
 
+pub var mode = linked_mode()
 pub var number = first_number()
 pub var apartment = Apartment(@number)
-pub var run = @apartment.start_run()
+pub var run = @apartment.start_run(@mode)
 pub var phase = Phase.ready
 pub var pace = Pace()
 var button = Button()
@@ -23,6 +27,7 @@ var button = Button()
 // Every page test checks these after each event.
 tested claim (@phase == :over) == (@run.ending() is not none)
 tested claim @run.trail[0].square() == @apartment.dock
+tested claim @run.mode == @mode
 
 pub live is_covered = @button.shuts_eyes() and @phase == :rolling
 pub live is_frozen = @phase == :rolling and not @is_covered and @run.is_on_rug()
@@ -30,16 +35,30 @@ pub live stars_earned = stars.so_far(@run)
 
 // A link names its apartment. Otherwise the player goes on from the first that has no star.
 fn first_number() -> Number {
-  linked_number() else all_numbers().first_where(number => @records.stars_in(number, :quick) == 0) else 1
+  linked_number()
+    else all_numbers().first_where(number => @records.stars_in(number, @mode) == 0)
+    else 1
 }
 
 fn linked_number() -> Number? { Number.of(try router.query("apartment")?.to_int()) }
+
+fn linked_mode() -> Mode {
+  if router.query("mode") == "deep" { :deep } else { :quick }
+}
 
 pub fn visit(number: Number) {
   @number = number
   @apartment = Apartment(number)
   restart()
-  router.replace("?apartment={number}")
+  router.replace(
+    if @mode == :deep { "?apartment={number}&mode=deep" } else { "?apartment={number}" }
+  )
+}
+
+pub fn switch_to(mode: Mode) {
+  if mode == @mode { return }
+  @mode = mode
+  visit(@number)
 }
 
 // After the last apartment comes the first again.
@@ -57,25 +76,33 @@ pub fn press(holder: Holder) {
 pub fn release(holder: Holder) -> Bool {
   was_holding = @button.release(holder)
   if was_holding { sound.wake() }
+
+  // The next press may come before any tick has seen that the eyes were open.
+  if not @button.shuts_eyes() { @run.break_dash() }
   was_holding
 }
 
 // A key that's let go somewhere else may never be reported, which would leave the robot blind.
 pub fn step_away() {
   @button = Button()
-  if @phase == :rolling { @phase = :paused }
+  if @phase == :rolling { pause() }
 }
 
 pub fn toggle_pause() {
   match @phase {
-    :rolling => @phase = :paused
+    :rolling => pause()
     :paused => @phase = :rolling
     :ready | :over => {}
   }
 }
 
+fn pause() {
+  @phase = :paused
+  @run.break_dash()
+}
+
 pub fn restart() {
-  @run = @apartment.start_run()
+  @run = @apartment.start_run(@mode)
   @phase = :ready
   @pace = Pace()
   @button = Button()
@@ -122,5 +149,8 @@ fn finish() {
   if @run.ending() == :fell { sound.tumble() } else { sound.wind_down() }
   percent = stars.score(@run) else return
   played = @number
-  @saved.change(it => it.note(played, percent))
+  match @run.mode {
+    :quick => @saved_quick.change(it => it.note(played, percent))
+    :deep => @saved_deep.change(it => it.note(played, percent))
+  }
 }

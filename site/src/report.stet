@@ -29,7 +29,7 @@ pub view Total() {
     </p>
     <div class="goals">
       <Bar percent={F64(@share.percent())}/>
-      for i, goal in stars.goals(game.run.mode) key i {
+      for i, goal in stars.goals(game.mode) key i {
         <small class.reached={i < game.stars_earned} style.left="{goal}%">
           <Icon name={icons.star}/>
           "{goal}%"
@@ -42,7 +42,7 @@ pub view Total() {
 pub view Stars(earned: Int) {
   <span class="stars">
     <span class="earned">{"★".repeat(earned)}</span>
-    {"☆".repeat(stars.goals(game.run.mode).size - earned)}
+    {"☆".repeat(stars.goals(game.mode).size - earned)}
   </span>
 }
 

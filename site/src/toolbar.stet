@@ -4,14 +4,17 @@ import widgets/shortcuts { Command }
 import widgets/tooltips
 import ./directory { Directory }
 import ./game
+import ./rules/run { Mode }
 import ./sound
 
-type Choice = pause | restart | mute
+type Choice = pause | restart | mute | play(Mode)
 
 const commands: List<Command<Choice>> = [
   Command { id: Choice.pause, label: "Pause", keys: "p" },
   Command { id: Choice.restart, label: "Start over", keys: "r" },
   Command { id: Choice.mute, label: "Mute", keys: "m" },
+  Command { id: Choice.play(:quick), label: Mode.quick.label, keys: "q" },
+  Command { id: Choice.play(:deep), label: Mode.deep.label, keys: "d" },
 ]
 
 var listener = shortcuts.Listener()
@@ -22,7 +25,26 @@ pub fn press_key(event: KeyEvent) {
     :pause => game.toggle_pause()
     :restart => game.restart()
     :mute => sound.toggle()
+    :play(mode) => game.switch_to(mode)
   }
+}
+
+pub view Modes() {
+  <div class="modes segmented" role="group" aria-label="Way to play">
+    for command in commands key command.keys {
+      if command.id is :play(mode) {
+        <button
+          aria-label={command.label}
+          aria-keyshortcuts={command.keys}
+          aria-pressed={game.mode == mode}
+          on.click={game.switch_to(mode)}
+        >
+          {command.label}
+          <shortcuts.KeyCaps keys={command.keys}/>
+        </button>
+      }
+    }
+  </div>
 }
 
 pub view Toolbar() {

@@ -1,5 +1,5 @@
-import test_tabs { BrowserTab, TestColor, css, open_blank_tab, open_tab, role, wait }
-import ./helpers { color_at, left_alone }
+import test_tabs { BrowserTab, TestColor, css, open_tab, role, wait }
+import ./helpers { color_at, expect_in_view, left_alone, open_on, screens }
 import ./picture/shapes { in_squares }
 
 with test_tabs
@@ -92,13 +92,7 @@ test "a tap of Space that comes just after the end doesn't scroll the board away
 
 fn expect_ending_in_view(tab: BrowserTab, width: Int, height: Int) {
   parts = ["canvas", ".total strong", ".verdict .stars", ".verdict h2", ".verdict button"]
-  boxes = tab.bounding_boxes(css(parts.join(", ")))
-  expect boxes.size == 6
-  for i, box in boxes {
-    expect 0.0 <= box.x < box.x + box.width <= F64(width)
-    expect 0.0 <= box.y < box.y + box.height <= F64(height)
-    expect not boxes[..i].any(earlier => earlier.overlaps(box))
-  }
+  expect_in_view(tab, parts, 6, width, height)
 }
 
 test "on a short phone, a flat battery leaves the board, the score and the verdict in view" {
@@ -114,26 +108,10 @@ test "on a short phone, a flat battery leaves the board, the score and the verdi
   expect tab.is_visible("27% swept.")
 }
 
-// Each screen's width and height, and how wide its board has to be in play.
-const screens: List<(Int, Int, F64)> = [
-  (375, 553, 240.0), (360, 640, 240.0), (390, 800, 341.0),
-  (667, 375, 303.0), (844, 390, 417.0), (1280, 600, 732.0),
-]
-
-// A touch screen gets larger buttons.
-fn open_on(width: Int, height: Int, has_touch_screen: Bool) -> BrowserTab {
-  tab = open_blank_tab()
-  if has_touch_screen { tab.add_touch_screen() }
-  tab.visit("/?apartment=20")
-  tab.resize(width, height)
-  tab.set_frame_rate(10)
-  tab
-}
-
 test "on any screen, the end of a run is all in view, and the page doesn't scroll to show it" {
   set_time_limit(180s)
   (width, height, board_width) = screens[each(0..screens.size)]
-  tab = open_on(width, height, each(false, true))
+  tab = open_on("/?apartment=20", width, height, each(false, true))
 
   // The widest best makes the fullest toolbar. A flat battery with no star has the longest remark.
   tab.store(:local, "records", `{"bests":[[20,100]]}`)
@@ -155,7 +133,7 @@ test "on any screen, the end of a run is all in view, and the page doesn't scrol
 test "on any screen, the end of a run comes into view if the player had scrolled away" {
   set_time_limit(120s)
   (width, height, _) = screens[each(0..screens.size)]
-  tab = open_on(width, height, each(false, true))
+  tab = open_on("/?apartment=20", width, height, each(false, true))
   for distance in [40.0, 1000.0] {
     tab.key_down("space")
     tab.scroll_by(css(".gauges"), 0.0, distance)
