@@ -155,6 +155,21 @@ aside {
   text-align: right;
 }
 
+.bin {
+  display: flex;
+  justify-content: space-between;
+  margin-top: 0.25rem;
+  font-size: 0.875rem;
+  font-variant-numeric: tabular-nums;
+}
+
+/* The words stay still while the figure grows. */
+.bin p:last-child b {
+  display: inline-block;
+  min-width: 3.1rem;
+  text-align: right;
+}
+
 .battery { --bar: #2fb583 }
 .battery.low { --bar: var(--coral); color: var(--coral) }
 
@@ -327,6 +342,10 @@ aside {
   font-size: 0.875rem;
 }
 
+.deep-rules {
+  margin-top: 0.4rem;
+}
+
 .guide ul {
   margin: 0.5rem 0 0;
   padding: 0;
@@ -367,6 +386,16 @@ aside {
 /* A short window keeps the button in view by leaving out the rooms until the run is over. */
 @media (orientation: landscape) and (max-height: 690px) {
   aside:has(.prompt) .rooms { display: none }
+  .deep .guide { font-size: 0.8rem; line-height: 1.3 }
+}
+
+/* A deep clean has more to say, so its guide's words take turns with the rooms. */
+@media (orientation: landscape) and (690px < height <= 830px) {
+  .deep.ready .rooms, .deep:not(.ready) .guide p { display: none }
+}
+
+@media (orientation: landscape) and (max-height: 580px) {
+  .deep .guide ul { display: none }
 }
 
 @media (orientation: landscape) and (max-height: 520px) {
@@ -374,13 +403,16 @@ aside {
   .guide ul, .rooms { display: none }
   .blindfold { height: 3rem }
   aside { gap: 0.4rem }
+  .deep .gauges { padding-block: 0.25rem }
+  .deep .guide p:not(.deep-rules) { display: none }
+  .deep-rules { margin: 0 }
 }
 
 /* On a tall screen the board stands on end, between the gauges and the button. */
 @media (orientation: portrait) {
   .game {
     grid-template-columns: minmax(0, max(23rem, (100svh - 18rem) / 1.5));
-    gap: 0.5rem;
+    gap: 0.375rem;
     align-content: start;
     padding: 0.5rem 0.75rem 1.5rem;
   }
@@ -390,14 +422,17 @@ aside {
   .stage { grid-row: 3; justify-self: center; width: min(100%, max(15rem, (100svh - 18rem) / 1.5)) }
   .stage canvas { aspect-ratio: 2 / 3 }
   aside { display: contents }
-  .gauges { grid-row: 2; display: grid; grid-template-columns: 1fr 1.3fr; gap: 0.75rem; padding-block: 0.4rem }
+  .gauges { grid-row: 2; display: grid; grid-template-columns: 1fr 1.3fr; gap: 0 0.75rem; padding-block: 0.4rem }
   .total { display: flex; align-items: center }
   .total strong { min-width: 3rem; font-size: 1.25rem }
   .total p span { display: none }
   .goals { flex: 1; height: auto; margin: 0 }
   .goals small { top: -0.15rem; font-size: 0 }
   .goals svg { width: 0.85rem; height: 0.85rem }
+  .bin { grid-column: 1 / -1; margin: 0; line-height: 1.2 }
   .prompt, .verdict { grid-row: 4 }
+  .deep .blindfold { height: 3rem }
+  .deep .rooms { order: 1 }
 }
 
 /* A short phone has no height to spare, so its gauges go beside the board. */
@@ -411,7 +446,9 @@ aside {
   .goals { margin-top: 0.25rem }
   .battery { flex-wrap: wrap; gap: 0.2rem }
   .battery .bar { flex-basis: 100% }
-  .battery b { text-align: left }
+  .battery b, .bin p:last-child b { text-align: left }
+  .bin { flex-direction: column; gap: 1rem }
+  .bin b, .bin p:last-child b { display: block; font-size: 1.15rem }
   .prompt, .verdict { grid-row: 3 }
   .prompt { gap: 0.15rem }
   .blindfold { height: 3rem }
@@ -442,7 +479,7 @@ aside {
   .game:has(.verdict) .gauges { grid-row: 1 }
   .game:has(.verdict) .stage { grid-row: 2 }
   .verdict { grid-row: 3 }
-  .game:has(.verdict) > header { order: 1 }
+  .game:has(.verdict) > header { order: 2 }
 }
 
 @media (orientation: portrait) and (max-height: 639px) {

@@ -21,6 +21,7 @@ view Page() {
   <main
     class="game light"
     class.deep={game.mode == :deep}
+    class.ready={game.phase == :ready}
     on.keydown={if event.key == " " { controls.hold_key(event) } else { toolbar.press_key(event) }}
     on.keyup={controls.release_key(event)}
   >
@@ -31,7 +32,11 @@ view Page() {
     </header>
     <div class="stage"><HoldArea><Board/></HoldArea></div>
     <aside>
-      <div id="gauges" class="panel gauges"><report.Total/><report.Battery/></div>
+      <div id="gauges" class="panel gauges">
+        <report.Total/>
+        <report.Battery/>
+        if game.mode == :deep { <report.Bin/> }
+      </div>
       <report.Rooms/>
       if game.run.ending() is some(ending) {
         <Verdict ending={ending}/>

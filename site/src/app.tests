@@ -71,9 +71,11 @@ test "random clicks and keys break nothing" {
 }
 
 test "the whole board and the button are in view on any screen" {
-  tab = open_tab("/")
+  tab = open_tab(each("/", "/?mode=deep"))
+  if each(false, true) { tab.press("space") }
   for (width, height) in [
-    (390, 800), (360, 640), (844, 390), (820, 1180), (1366, 650), (1280, 720),
+    (390, 800), (360, 640), (844, 390), (820, 1180), (1366, 650), (1280, 720), (1280, 831),
+    (932, 430),
   ] {
     tab.resize(width, height)
     expect not tab.overflows_horizontally(css("html"))
@@ -88,15 +90,20 @@ test "in play, the switch, the figures, the board and the button are in view, be
   set_time_limit(180s)
   (width, height, board_width) = screens[each(0..screens.size)]
   tab = open_on("/?apartment=88", width, height, each(false, true))
-  for (way, slot) in [("Deep clean", "deep_records"), ("Quick sweep", "records")] {
+  for (way, slot, bin_figures) in [
+    ("Deep clean", "deep_records", 2), ("Quick sweep", "records", 0),
+  ] {
     tab.click(way)
     tab.key_down("space")
     for bests in ["[]", "[[88,100]]"] {
       tab.store(:local, slot, "\{\"bests\":{bests}}")
       wait(100ms)
       expect tab.is_visible("Best 100%") == (bests != "[]")
-      parts = ["header button", ".total strong", ".battery b", "canvas", ".prompt p", ".blindfold"]
-      expect_in_view(tab, parts, 11, width, height)
+      parts = [
+        "header button", ".total strong", ".battery b", ".bin p", "canvas", ".prompt p",
+        ".blindfold",
+      ]
+      expect_in_view(tab, parts, 11 + bin_figures, width, height)
       expect tab.bounding_box(css("canvas")).width >= board_width
       expect tab.bounding_box(css("main")).y == 0.0 and not tab.overflows_horizontally(css("html"))
     }

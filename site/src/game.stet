@@ -30,6 +30,7 @@ tested claim @run.trail[0].square() == @apartment.dock
 tested claim @run.mode == @mode
 
 pub live is_covered = @button.shuts_eyes() and @phase == :rolling
+pub live is_dashing = @run.dashes(@is_covered)
 pub live is_frozen = @phase == :rolling and not @is_covered and @run.is_on_rug()
 pub live stars_earned = stars.so_far(@run)
 

@@ -6,6 +6,14 @@ pub view Guide() {
     <p>
       "It takes every rug for a cliff. Shut its eyes to get it across, and open them before the real stairs."
     </p>
+    if game.mode == :deep {
+      <p class="deep-rules">
+        "Roll onto the green "
+        <b>"dock"</b>
+        " to keep what's in the bin and recharge. A fall loses only the bin. "
+        "Shut its eyes for 1.5 s, and it "<b>"dashes"</b>" at double speed."
+      </p>
+    }
     <ul>
       <li><i class="dots"></i>"Its way with eyes open"</li>
       <li><i class="dots covered"></i>"Its way with eyes shut"</li>
@@ -21,6 +29,7 @@ pub view Hint() {
       :ready => "Press Space or tap to start."
       :paused => "Paused. Press Space or tap to go on."
       :rolling if game.is_frozen => "Frozen with fright! Hold to go on."
+      :rolling if game.is_dashing => "Eyes shut. Dashing! Mind the stairs!"
       :rolling if game.is_covered => "Eyes shut. Mind the stairs!"
       :rolling | :over => "Eyes open. It turns at anything dark."
     }

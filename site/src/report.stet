@@ -5,7 +5,7 @@ import extra/data_table
 import ./game
 import ./generator/layout { Room }
 import ./rules/cleaning { Cleaning }
-import ./rules/run { full_battery }
+import ./rules/run { full_battery, in_seconds }
 import ./rules/stars
 
 pub view Battery() {
@@ -16,6 +16,14 @@ pub view Battery() {
     "Battery"
     <Bar percent={100.0 * F64(game.run.battery) / F64(full_battery)}/>
     <b>"{@seconds} s"</b>
+  </div>
+}
+
+// What a fall would score, and what a docking would earn.
+pub view Bin() {
+  <div class="bin">
+    <p>"Kept " <b>"{game.run.kept().percent()}%"</b></p>
+    <p>"Bin worth " <b>{in_seconds(game.run.bin_worth())}</b></p>
   </div>
 }
 

@@ -1,7 +1,7 @@
 // What the page says when a run is over.
 import ./game
 import ./report { Stars }
-import ./rules/run { Ending }
+import ./rules/run { Ending, Mode }
 import ./rules/stars
 
 pub view Verdict(ending: Ending) {
@@ -24,9 +24,12 @@ pub view Verdict(ending: Ending) {
     <Stars earned={game.stars_earned}/>
     <h2 id="verdict">{headline(ending)}</h2>
     <p>
-      <b>"{game.run.cleaning.share().percent()}% swept."</b>
+      <b>
+        if ending == :fell and game.mode == :deep { "{game.run.kept().percent()}% kept, " }
+        "{game.run.cleaning.share().percent()}% swept."
+      </b>
       " "
-      <span>{remark(stars.score(game.run))}</span>
+      <span>{remark(game.mode, ending, stars.score(game.run))}</span>
     </p>
     <div class="row">
       <button disabled={not @is_settled} on.click={game.restart()}>"Try again"</button>
@@ -43,17 +46,26 @@ table headline(ending: Ending) -> Str {
   :spotless => "Spotless!"
 }
 
-fn remark(score: Int?) -> Text {
-  percent = score else return "A fall earns no stars. Rugs have tassels, and stairs don't."
-  earned = stars.for_percent(:quick, percent)
-  goal = stars.goals(:quick).get(earned) else return "All three stars. What a brave little vacuum!"
-  if earned == 0 {
-    return "Sweep {goal}% for a star. Hold the button at a door's rug to change rooms."
-  }
-
-  "That earns {earned.with_noun("star", "stars")}. Sweep {goal}% for the next."
+table why_no_score(mode: Mode) -> Str {
+  :quick => "A fall earns no stars. Rugs have tassels, and stairs don't."
+  :deep  => "It never docked, so there's no score."
 }
 
-expect remark(45) == "That earns 1 star. Sweep 60% for the next."
-expect remark(74) == "That earns 2 stars. Sweep 75% for the next."
-expect remark(75).starts_with("All three stars.")
+fn remark(mode: Mode, ending: Ending, score: Int?) -> Text {
+  percent = score else return why_no_score(mode)
+  earned = stars.for_percent(mode, percent)
+  goal = stars.goals(mode).get(earned) else return "All three stars. What a brave little vacuum!"
+  verb = if ending == :fell { "Keep" } else { "Sweep" }
+  if earned > 0 {
+    return "That earns {earned.with_noun("star", "stars")}. {verb} {goal}% for the next."
+  }
+
+  if ending == :fell { return "Keep {goal}% for a star. A fall loses the bin." }
+  "Sweep {goal}% for a star. Hold the button at a door's rug to change rooms."
+}
+
+expect remark(:quick, :drained, 45) == "That earns 1 star. Sweep 60% for the next."
+expect remark(:quick, :drained, 74) == "That earns 2 stars. Sweep 75% for the next."
+expect remark(:quick, :drained, 75).starts_with("All three stars.")
+expect remark(:deep, :drained, 75) == "That earns 2 stars. Sweep 90% for the next."
+expect remark(:deep, :fell, 90).starts_with("All three stars.")

@@ -143,3 +143,25 @@ test "on any screen, the end of a run comes into view if the player had scrolled
     tab.click("Try again")
   }
 }
+
+test "on any screen, the end of a deep clean is all in view" {
+  set_time_limit(240s)
+  (width, height, _) = screens[each(0..screens.size)]
+  tab = open_on("/?apartment=20&mode=deep", width, height, each(false, true))
+  tab.store(:local, "deep_records", `{"bests":[[20,100]]}`)
+  for (words, time_open, time_held) in [
+    ("It never docked", 0s, 4.5s),
+    ("A fall loses the bin.", 3s, 3.5s),
+    ("The battery is flat", 84.5s, 0s),
+  ] {
+    tab.press("space")
+    wait(time_open)
+    tab.key_down("space")
+    wait(time_held)
+    tab.key_up("space")
+    expect tab.has_text(css(".verdict"), words) and tab.bounding_box(css("main")).y == 0.0
+    expect_ending_in_view(tab, width, height)
+    expect_in_view(tab, [".bin p", ".verdict p"], 3, width, height)
+    tab.press("r")
+  }
+}

@@ -30,7 +30,7 @@ test "held from the start, the robot dashes only after three seconds" {
   expect stars.score(run) is none
 }
 
-test "the first three seconds are safe in every apartment" {
+test "in every apartment, the first press can be held for three seconds" {
   expect played(each(1..=last_number), :deep, 0, 300).ending() is none
 }
 

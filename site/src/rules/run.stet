@@ -7,6 +7,10 @@ import ./robot { Heading, Move, Point, Robot }
 pub const ticks_per_second = 100
 pub const full_battery = 75 * ticks_per_second
 
+pub fn in_seconds(ticks: Int) -> Text { "{(F64(ticks) / F64(ticks_per_second)).to_fixed(2)} s" }
+
+expect [0, 5, 1205, 3240].map(in_seconds) == ["0.00 s", "0.05 s", "12.05 s", "32.40 s"]
+
 // A dash comes after this many ticks with the eyes shut, and never in a run's safe first ticks.
 const ticks_to_wind_up = 150
 pub const safe_ticks = 3 * ticks_per_second
