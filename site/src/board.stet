@@ -41,7 +41,7 @@ fn animate(canvas: HTMLCanvasElement) {
 }
 
 fn draw(pen: Pen, scene: Scene, scenery: Scenery) {
-  scene.draw_apartment(pen, scenery, game.run)
+  scene.draw_apartment(pen, scenery, game.run, game.is_covered)
   square = game.run.robot.at.square()
   fallen = game.apartment.stairwells.first_where(stairwell => stairwell.has(square)).map(middle_of)
   match fallen {

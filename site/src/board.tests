@@ -85,6 +85,7 @@ fn color_under(tab: BrowserTab, point: Point) -> TestColor {
 }
 
 const ink = TestColor { r: 50, g: 43, b: 77, a: 255 }
+const red = TestColor { r: 229, g: 72, b: 61, a: 255 }
 
 test "dark dots show the way with its eyes open, and red ones the way with them shut" {
   tab = open_tab("/")
@@ -98,7 +99,51 @@ test "dark dots show the way with its eyes open, and red ones the way with them 
   dot = 40 - forecast.ahead.size % 10
   expect color_under(tab, forecast.ahead[50]) == ink
   expect color_under(tab, forecast.if_open[dot]) == ink
-  expect color_under(tab, forecast.if_covered[dot]) == TestColor { r: 229, g: 72, b: 61, a: 255 }
+  expect color_under(tab, forecast.if_covered[dot]) == red
+}
+
+// Where the robot is after this many steps of the path that it takes if it's held from 6 seconds.
+fn after_steps(steps: Int) -> Point {
+  var run = left_alone(1, 600)
+  for _ in 600..steps { _ = run.tick(true) }
+  run.robot.at
+}
+
+test "the dots stay still on the floor through a dash and a docking" {
+  set_time_limit(120s)
+  tab = open_tab("/?mode=deep")
+  tab.set_frame_rate(10)
+  tab.press("space")
+  wait(6s)
+  tab.key_down("space")
+  wait(5.5s)
+
+  // The robot has taken 1,550 steps, and docks on its 1,571st. Each of these frames is some seven
+  // more.
+  tab.set_frame_rate(28)
+  for _ in 0..6 {
+    wait(36ms)
+    expect [ink, red].has(color_under(tab, after_steps(1651)))
+    expect not [ink, red].has(color_under(tab, after_steps(1656)))
+  }
+}
+
+test "the dots stay still while the robot is frozen on a rug" {
+  set_time_limit(120s)
+  tab = open_tab("/?mode=deep")
+  tab.set_frame_rate(10)
+  tab.press("space")
+  wait(6s)
+  tab.key_down("space")
+  wait(12.9s)
+  tab.key_up("space")
+
+  // The robot has taken 3,030 steps, and its cry hides the nearest dots.
+  tab.set_frame_rate(30)
+  for _ in 0..3 {
+    wait(34ms)
+    expect color_under(tab, after_steps(3091)) == red and color_under(tab, after_steps(3096)) != red
+  }
 }
 
 test "on a phone, the apartment is turned a quarter turn clockwise" {

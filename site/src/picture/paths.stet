@@ -6,22 +6,22 @@ import ../rules/run { Run }
 import ./shapes { Pen, disc, in_squares, line }
 import ./vacuum { cloth, ink }
 
-const ticks_between_dots = 10
+const steps_between_dots = 10
 
-pub fn draw_forecast(pen: Pen, run: Run) {
+pub fn draw_forecast(pen: Pen, run: Run, is_covered: Bool) {
   forecast = Forecast(run.floor, run.robot)
-  battery_at_edge = run.battery - forecast.ahead.size
-  draw_dots(pen, ink, forecast.ahead + forecast.if_open, run.battery)
-  draw_dots(pen, cloth, forecast.if_covered, battery_at_edge)
+  (open_range, covered_range) = (forecast.range(run, is_covered, false), forecast.range(run, is_covered, true))
+  to_edge = forecast.ahead.size
+  draw_dots(pen, ink, forecast.ahead + forecast.if_open, run.steps, open_range)
+  draw_dots(pen, cloth, forecast.if_covered, run.steps + to_edge, covered_range - to_edge)
 }
 
-// Spacing the dots by the battery keeps them still on the floor while the robot rolls over them.
-fn draw_dots(pen: Pen, color: Str, points: [Point], battery: Int) {
-  for tick in battery.floor_mod(ticks_between_dots)..min(
-    points.size, battery,
-  ) by ticks_between_dots {
-    (x, y) = in_squares(points[tick])
-    radius = min(0.16, 0.06 + F64(points.size - tick) / 600.0)
+// Counting from the run's first step keeps the dots still on the floor while the robot rolls over
+// them, at any speed.
+fn draw_dots(pen: Pen, color: Str, points: [Point], steps_before: Int, range: Int) {
+  for step in (-steps_before).floor_mod(steps_between_dots)..range by steps_between_dots {
+    (x, y) = in_squares(points[step])
+    radius = min(0.16, 0.06 + F64(points.size - step) / 600.0)
     disc(pen, "white", x, y, radius + 0.05)
     disc(pen, color, x, y, radius)
   }

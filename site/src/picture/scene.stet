@@ -30,14 +30,14 @@ pub fn Scene.follow(edit self, run: Run, seconds: F64) {
   @angle += (turn - tau * (turn / tau).round()) * min(1.0, 18.0 * seconds)
 }
 
-pub fn Scene.draw_apartment(self, pen: Pen, scenery: Scenery, run: Run) {
+pub fn Scene.draw_apartment(self, pen: Pen, scenery: Scenery, run: Run, is_covered: Bool) {
   pen.draw_image(scenery.floors, 0, 0, columns, rows)
   dust.draw_film(pen, run.cleaning)
   pen.draw_image(scenery.fixtures, 0, 0, columns, rows)
   dust.draw_crumbs(pen, run.cleaning)
   @sparkles.draw(pen)
   if run.ending() is none {
-    paths.draw_forecast(pen, run)
+    paths.draw_forecast(pen, run, is_covered)
   } else {
     paths.draw_trail(pen, run, min(1.0, @seconds_since_end / 2.0))
   }
@@ -70,7 +70,9 @@ pub fn Scene.draw_tumble(self, pen: Pen, run: Run, foot: (F64, F64)) {
 fn between_ticks(run: Run, is_covered: Bool, part: F64) -> (F64, F64) {
   (x, y) = in_squares(run.robot.at)
   if run.ending() is not none { return (x, y) }
-  (next_x, next_y) = in_squares(run.robot.after_step(run.floor, is_covered).at)
+  var next = run.robot.after_step(run.floor, is_covered)
+  if run.dashes(is_covered) { next = next.after_step(run.floor, is_covered) }
+  (next_x, next_y) = in_squares(next.at)
   (x + (next_x - x) * part, y + (next_y - y) * part)
 }
 

@@ -30,5 +30,24 @@ test "the covered way ends at the top of the stairs" {
 test "on a rug, the only way on is the covered one" {
   forecast = forecast_from(7, :rug)
   expect forecast.ahead.is_empty() and forecast.if_open.is_empty()
-  expect forecast.if_covered.size == ticks_past_edge
+  expect forecast.if_covered.size == steps_past_edge
+}
+
+// The robot sits frozen on a rug until this tick, and then dashes for the dock on its last second.
+fn last_dash(setting_off: Int) -> Run {
+  var run = Apartment(1).start_run(:deep)
+  while run.ticks < 8721 {
+    _ = run.tick(600 <= run.ticks < 1890 or run.ticks >= setting_off)
+  }
+
+  run
+}
+
+test "near the end of the battery, the range allows for a dash, and for a docking that's in time" {
+  (in_time, late) = (last_dash(5542), last_dash(5544))
+  expect in_time.battery == 50 and late.battery == 50
+  forecast = Forecast(late.floor, late.robot)
+  expect forecast.range(late, true, true) == 100 and forecast.range(late, false, false) == 50
+  saved = Forecast(in_time.floor, in_time.robot)
+  expect saved.range(in_time, true, true) == (saved.ahead + saved.if_covered).size > 100
 }

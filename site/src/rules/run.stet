@@ -41,6 +41,8 @@ pub type Run {
   // How many ticks have been played, and how many of the latest had the eyes shut with no break.
   pub readonly ticks: Int = 0,
   pub readonly shut_ticks: Int = 0,
+  // How many times the robot has rolled or turned.
+  pub readonly steps: Int = 0,
   pub readonly last_docking: Docking? = none,
   // The dock, and then each point where the robot turned.
   pub readonly trail: List<Point>,
@@ -257,6 +259,7 @@ fn Run.step(edit self, is_covered: Bool) -> Move {
   was_on_dock = @is_on_dock()
   proof robot_stays_in_reach(@floor, @spots, @robot, is_covered)
   move = @robot.step(@floor, is_covered)
+  if move != :froze { @steps += 1 }
   if move is :bumped | :shied { @trail.push(@robot.at) }
   if @floor.at(@robot.at.square()) == :stairs { return move }
   @cleaning.sweep(@robot.at.square())
