@@ -1,10 +1,12 @@
+import math { tau }
 import test_tabs { BrowserTab, TestColor, css, open_tab, wait }
 import ./generator/apartment { Apartment, last_number }
 import ./helpers { color_at, left_alone }
 import ./picture/shapes { in_squares, middle_of, noise }
 import ./rules/floor { Area, Ground, Square }
 import ./rules/forecast { Forecast }
-import ./rules/robot { Point }
+import ./rules/robot { Point, Robot }
+import ./rules/run { Mode }
 
 with test_tabs
 
@@ -144,6 +146,40 @@ test "the dots stay still while the robot is frozen on a rug" {
     wait(34ms)
     expect color_under(tab, after_steps(3091)) == red and color_under(tab, after_steps(3096)) != red
   }
+}
+
+const spark = TestColor { r: 92, g: 230, b: 255, a: 255 }
+
+// How many of eight points round the robot are lit, and whether there's a streak behind it.
+fn signs_of_dash(tab: BrowserTab, robot: Robot) -> (Int, Bool) {
+  (x, y) = in_squares(robot.at)
+  (across, down) = robot.heading.stride()
+  angles = List.filled_by(8, i => tau * (F64(i) + 0.5) / 8.0)
+  (
+    angles.count(angle => color_at(tab, x + 1.6 * angle.sin(), y - 1.6 * angle.cos()) == spark),
+    color_at(tab, x - F64(across) / 26.0, y - F64(down) / 26.0) == spark,
+  )
+}
+
+test "in a deep clean, a ring closes round the robot just as it begins to dash" {
+  set_time_limit(120s)
+  mode = each(Mode.deep, Mode.quick)
+  tab = open_tab("/?mode={mode.name}")
+  tab.set_frame_rate(20)
+  tab.key_down("space")
+  var run = Apartment(1).start_run(mode)
+
+  // This first dash has to wait until three seconds have passed.
+  for (ticks, signs) in [(75, (2, false)), (75, (4, false)), (75, (6, false)), (95, (8, true))] {
+    wait(10ms * ticks)
+    for _ in 0..ticks { _ = run.tick(true) }
+    expect signs_of_dash(tab, run.robot) == (if mode == :deep { signs } else { (0, false) })
+  }
+
+  tab.key_up("space")
+  wait(50ms)
+  for _ in 0..5 { _ = run.tick(false) }
+  expect signs_of_dash(tab, run.robot) == (0, false)
 }
 
 test "on a phone, the apartment is turned a quarter turn clockwise" {

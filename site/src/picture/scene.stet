@@ -44,9 +44,19 @@ pub fn Scene.draw_apartment(self, pen: Pen, scenery: Scenery, run: Run, is_cover
 }
 
 pub fn Scene.draw_robot(self, pen: Pen, run: Run, is_covered: Bool, ticks_due: F64) {
-  placed(pen, between_ticks(run, is_covered, ticks_due), @angle, () => {
-    vacuum.draw(pen, face_for(run, is_covered), F64(run.battery) / F64(ticks_per_second))
-  })
+  at = between_ticks(run, is_covered, ticks_due)
+  seconds = F64(run.battery) / F64(ticks_per_second)
+  if run.dashes(is_covered) { placed(pen, at, @angle, () => vacuum.draw_streaks(pen, seconds)) }
+  placed(pen, at, @angle, () => vacuum.draw(pen, face_for(run, is_covered), seconds))
+  if is_covered and dash_charge(run) is some(charge) {
+    placed(pen, at, 0.0, () => vacuum.draw_dash_ring(pen, charge))
+  }
+}
+
+// How much of the wait for a dash is over. Early in a run, that wait is longer than 1.5 seconds.
+fn dash_charge(run: Run) -> F64? {
+  ticks_to_go = try run.ticks_until_dash()
+  F64(run.shut_ticks) / F64(run.shut_ticks + ticks_to_go)
 }
 
 const tumble_seconds = 1.2

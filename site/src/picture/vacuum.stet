@@ -20,6 +20,32 @@ pub fn draw(pen: Pen, face: Face, seconds: F64) {
   for y in [-0.39, 0.39] { draw_eye(pen, face, y) }
 }
 
+const spark = "#5ce6ff"
+
+// A ring round the robot, which closes as `charge` goes from 0 to 1.
+pub fn draw_dash_ring(pen: Pen, charge: F64) {
+  draw_arc(pen, "rgb(50 43 77 / 0.45)", 0.5, 1.0)
+  draw_arc(pen, ink, 0.5, charge)
+  draw_arc(pen, spark, 0.32, charge)
+}
+
+fn draw_arc(pen: Pen, color: Str, width: F64, part: F64) {
+  pen.stroke_style = color
+  pen.line_width = width
+  pen.begin_path()
+  pen.arc(0.0, 0.0, 1.55, -tau / 4.0, tau * (part - 0.25))
+  pen.stroke()
+}
+
+// These trail behind a robot that's dashing to the right.
+pub fn draw_streaks(pen: Pen, seconds: F64) {
+  for (y, length) in [(-0.85, 3.2), (0.0, 4.0), (0.85, 3.2)] {
+    streak = [(-1.3, y), (-length - 0.3 * (seconds * 30.0 + 2.0 * y).sin(), y)]
+    line(pen, ink, 0.46, streak)
+    line(pen, spark, 0.3, streak)
+  }
+}
+
 fn draw_brush(pen: Pen, side: F64, seconds: F64) {
   for bristle in 0..5 {
     angle = F64(bristle) * tau / 5.0 - side * seconds * 14.0
