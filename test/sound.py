@@ -53,3 +53,23 @@ for runs in [
                 tab.key_down(key)
             notes = notes_of_a_run(tab, hand)
             assert notes == expected, f"after {keys!r}, with {hand.__name__}: {notes}"
+
+# In a deep clean of this apartment, a robot that's left alone docks within three seconds.
+PITCHES = """
+    pitches = []
+    const {setValueAtTime} = AudioParam.prototype
+    AudioParam.prototype.setValueAtTime = function (value, time) {
+        if (value > 1) pitches.push(value)
+        return setValueAtTime.call(this, value, time)
+    }
+"""
+BUMP, SQUEAK, DOCKING = 150, 700, [220, 440]
+
+with open_tab() as tab:
+    tab.visit("/?apartment=20&mode=deep", 700, 400)
+    tab.evaluate(PITCHES)
+    space(tab, True)
+    space(tab, False)
+    tab.wait_for("document.querySelector('.bin b').textContent != '0%'")
+    pitches = [pitch for pitch in tab.evaluate("pitches") if pitch not in (BUMP, SQUEAK)]
+    assert pitches == DOCKING, pitches

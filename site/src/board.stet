@@ -42,6 +42,9 @@ fn animate(canvas: HTMLCanvasElement) {
 
 fn draw(pen: Pen, scene: Scene, scenery: Scenery) {
   scene.draw_apartment(pen, scenery, game.run, game.is_covered)
+
+  // The robot may bounce back this way, and has to stay in sight.
+  if game.phase != :over and labels.gain(game.run) is some(gain) { labels.draw(pen, [gain], none) }
   square = game.run.robot.at.square()
   fallen = game.apartment.stairwells.first_where(stairwell => stairwell.has(square)).map(middle_of)
   match fallen {
@@ -50,6 +53,7 @@ fn draw(pen: Pen, scene: Scene, scenery: Scenery) {
   }
 
   var tags = List<Tag>()
+  if game.phase == :ready and game.mode == :deep { tags.push(labels.dock(game.apartment)) }
   if game.phase == :ready { tags += labels.warnings(game.apartment) }
   if game.phase == :ready and game.number == 1 { tags.push(labels.lesson(game.apartment)) }
   if game.is_frozen { tags.push(labels.cry(game.run.robot.at)) }

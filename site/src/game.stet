@@ -134,13 +134,14 @@ task roll {
 }
 
 fn play(ticks: Int) {
-  stars_before = @stars_earned
+  (stars_before, docking_before) = (@stars_earned, @run.last_docking)
   for _ in 0..ticks {
     moves = @run.tick(@is_covered) else break
     if moves.has(:bumped) { sound.bump() }
     if moves.has(:shied) { sound.squeak() }
   }
 
+  if @run.last_docking != docking_before { sound.recharge() }
   if @stars_earned > stars_before { sound.chime() }
 }
 

@@ -31,6 +31,12 @@ pub fn chime() {
   for i, pitch in [659.0, 784.0, 1047.0] { play(pitch, pitch, 0.35, delay: 0.09 * F64(i)) }
 }
 
+// Two swoops upward, as the bin is sucked out.
+pub fn recharge() {
+  play(220.0, 660.0, 0.25)
+  play(440.0, 1320.0, 0.4, delay: 0.15)
+}
+
 pub fn wind_down() { play(520.0, 90.0, 1.3) }
 
 // There's a wail, and then a thud for each step.

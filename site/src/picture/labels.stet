@@ -6,9 +6,10 @@ import ../generator/layout { Room }
 import ../rules/cleaning { Cleaning }
 import ../rules/floor { Area, columns, rows }
 import ../rules/robot { Point }
+import ../rules/run { Run, in_seconds }
 import ./pills { Pill, Sheet, Tag }
 import ./shapes { Pen, box, in_squares, middle_of, placed }
-import ./vacuum { cloth }
+import ./vacuum { cloth, dock_green }
 
 // A canvas keeps only pixels, so tags go through a port, where a test can read them.
 pub port Tags {
@@ -58,6 +59,26 @@ pub fn lesson(apartment: Apartment) -> Tag {
 
 fn distance_from_middle(area: Area) -> Int {
   (area.left + area.right - columns).abs() + (area.top + area.bottom - rows).abs()
+}
+
+pub fn dock(apartment: Apartment) -> Tag {
+  at = middle_of(apartment.dock.footprint())
+  Tag { words: "Dock", brief: "Dock", at, color: dock_green, goes_beside: true }
+}
+
+const ticks_of_gain = 150
+
+// What a docking has just gained. It's behind the robot, so that it doesn't hide the way ahead.
+pub fn gain(run: Run) -> Tag? {
+  docking = try run.last_docking
+  if run.ticks - docking.tick >= ticks_of_gain { return none }
+  (x, y) = middle_of(run.dock.footprint())
+  at = (
+    x + (if docking.heading.is_rightward { -3.0 } else { 3.0 }),
+    y + (if docking.heading.is_downward { -3.0 } else { 3.0 }),
+  )
+  words = "+{in_seconds(docking.gain)}"
+  Tag { words, brief: words, at, color: dock_green }
 }
 
 pub fn cry(robot: Point) -> Tag {

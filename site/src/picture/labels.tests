@@ -75,6 +75,35 @@ test "the robot cries out for as long as it's frozen on a rug" with Tags = Undra
   expect next_words() == []
 }
 
+test "a deep clean points out its dock until the first press" with Tags = UndrawnTags {} {
+  tab = open_tab("/?apartment=1")
+  tab.set_frame_rate(10)
+  expect next_words() == ["Stairs!", "Hold to cross a rug"]
+  tab.click("Deep clean")
+  expect next_tags()[..1] == [("Dock", (14.5, 27.5))]
+  expect color_at(tab, 13.0, 27.5) == TestColor { r: 18, g: 128, b: 90, a: 255 }
+  tab.press("space")
+  expect next_words() == []
+}
+
+test "a docking shows what the battery really gained, for a moment" with Tags = UndrawnTags {} {
+  set_time_limit(120s)
+  tab = open_tab("/?mode=deep")
+  tab.set_frame_rate(10)
+  tab.press("space")
+  wait(6s)
+  tab.key_down("space")
+  wait(5.5s)
+  expect next_words() == []
+
+  // The bin is worth 12.05 s, which is more than the battery has room for.
+  expect next_words() == ["+11.61 s"]
+  wait(1.3s)
+  expect next_words() == ["+11.61 s"]
+  wait(100ms)
+  expect next_words() == []
+}
+
 const pill = TestColor { r: 50, g: 43, b: 77, a: 255 }
 
 test "each room's share reaches the canvas, as light letters on a dark pill" {

@@ -6,6 +6,7 @@ import ./vacuum { ink }
 
 // Some words to write `lift` squares above the point that they're about. `brief` takes their place
 // where there's no space for them. If it has a `room`, in squares, its middle has to stay there.
+// One that `goes_beside` takes whichever side of its point is least crowded.
 pub data Tag {
   words: Text,
   brief: Text,
@@ -13,6 +14,7 @@ pub data Tag {
   color: Text = ink,
   lift: F64 = 0.0,
   room: Area? = none,
+  goes_beside: Bool = false,
 }
 
 // A tag, and the place that it takes up.
@@ -47,7 +49,8 @@ fn Sheet.as_seen(self, at: (F64, F64)) -> (F64, F64) {
   if @is_turned { (F64(rows) - at.1, at.0) } else { at }
 }
 
-// A fallen robot is small, and needs a square of the dark on each side to stand out.
+// A fallen robot is small, and needs a square of the dark on each side to stand out. The dock is
+// this size too.
 fn Sheet.around_robot(self, at: (F64, F64)) -> Area {
   (x, y) = @as_seen(at)
   Area(@pixels(x), @pixels(y), 0, 0).grown(@pixels(1.5))
@@ -73,8 +76,11 @@ pub fn Sheet.lay_out(
 
   var pills = tags.map(tag => @place(tag, width_of(tag.words), fallen))
   for i, tag in tags {
-    is_crowded = (pills[..i] + pills[i + 1..]).any(other => other.area.overlaps(pills[i].area))
-    if is_crowded or @is_out_of_its_room(pills[i]) {
+    others = (pills[..i] + pills[i + 1..]).map(other => other.area)
+    if tag.goes_beside {
+      side = @clearest_side(pills[i].area, @around_robot(tag.at), others)
+      pills[i] = @settle(tag, side, fallen)
+    } else if others.any(other => other.overlaps(pills[i].area)) or @is_out_of_its_room(pills[i]) {
       pills[i] = @place(Tag { ..tag, words: tag.brief }, width_of(tag.brief), fallen)
     }
   }
@@ -86,9 +92,35 @@ fn Sheet.place(self, tag: Tag, words_width: F64, fallen: (F64, F64)?) -> Pill {
   (x, y) = @as_seen(tag.at)
   width = whole(words_width) + 2 * padding
   wanted = Area(@pixels(x) - width / 2, @pixels(y - tag.lift) - height / 2, width, height)
+  @settle(tag, wanted, fallen)
+}
+
+fn Sheet.settle(self, tag: Tag, wanted: Area, fallen: (F64, F64)?) -> Pill {
   var area = slid_onto(@board(), wanted)
   if fallen is some(at) { area = slid_off(@around_robot(at), area, @board()) }
   Pill { tag, area }
+}
+
+// The best place near `subject` for a pill of this size. On a tiny board, that may be a way off.
+fn Sheet.clearest_side(self, size: Area, subject: Area, others: [Area]) -> Area {
+  // A crowded tag shrinks to its middle, so that's the part that has to stay clear.
+  middles = others.map(other => Area(other.left + other.width() / 2 - 8, other.top + 8, 16, 16))
+  needed = middles + [subject]
+  places = [0, 16, 32].flat_map(gap => @places_round(subject.grown(gap), size).map(at => (gap, at)))
+  clearest = places.min_by(((gap, at)) => (overlap(at, needed), gap, overlap(at, others)))
+  clearest?.1 else panic("there are places")
+}
+
+fn Sheet.places_round(self, subject: Area, size: Area) -> List<Area> {
+  width = size.width()
+  lefts = [(subject.left + subject.right - width) / 2, subject.right, subject.left - width]
+  tops = [subject.top - height, subject.bottom, (subject.top + subject.bottom - height) / 2]
+  lefts.flat_map(left => tops.map(top => slid_onto(@board(), Area(left, top, width, height))))
+}
+
+fn overlap(place: Area, others: [Area]) -> Int {
+  shared = others.filter(other => other.overlaps(place)).map(other => other.shared_with(place))
+  shared.sum(area => area.width() * area.height())
 }
 
 // The side of a small board can push a long tag a long way.

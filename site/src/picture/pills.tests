@@ -43,7 +43,7 @@ test "in every apartment, on a board of any size, each tag's letters are all in 
   apartment = Apartment(number)
   var opening = labels.warnings(apartment)
   if number == 1 { opening.push(labels.lesson(apartment)) }
-  for tags in closings_of(apartment) + [opening] {
+  for tags in closings_of(apartment) + [opening, [labels.dock(apartment)] + opening] {
     for sheet in sheets() { expect_readable(sheet, sheet.lay_out(tags, none, width_of)) }
   }
 }
@@ -72,5 +72,19 @@ test "after a fall down any stairwell, the robot is in sight, and each share is 
         }
       }
     }
+  }
+}
+
+test "in every apartment, the dock's tag is beside the dock, and hides no warning" {
+  apartment = Apartment(each(1..=last_number))
+  dock = labels.dock(apartment)
+  for sheet in sheets() {
+    pills = sheet.lay_out([dock] + labels.warnings(apartment), none, width_of)
+    ((x, y), (across, down)) = on_floor(sheet, pills[0].area)
+    distance = max((x - dock.at.0).abs() - across, (y - dock.at.1).abs() - down)
+    expect not pills[1..].any(warning => pills[0].area.overlaps(letters_of(warning)))
+
+    // The smallest of the six screens has 6.3 pixels to a square, which is 8.4 of a tag's.
+    expect 1.2 < distance < (if sheet.pixels_per_square < 8.4 { 6.8 } else { 1.8 })
   }
 }

@@ -1,15 +1,15 @@
 // Puts one frame of the picture together.
 import browser
 import math { tau }
-import ../rules/floor { columns, rows }
+import ../rules/floor { Square, columns, rows }
 import ../rules/robot { Heading }
 import ../rules/run { Run, ticks_per_second }
 import ./dust
 import ./paths
 import ./scenery { Scenery }
-import ./shapes { Pen, in_squares, placed }
+import ./shapes { Pen, box, in_squares, placed }
 import ./sparkles { Sparkles }
-import ./vacuum { Face }
+import ./vacuum { Face, dock_green }
 
 // What the picture carries from one frame to the next, so that it moves smoothly.
 pub type Scene { angle: F64, seconds_since_end: F64 = 0.0, sparkles: Sparkles = Sparkles() }
@@ -35,12 +35,21 @@ pub fn Scene.draw_apartment(self, pen: Pen, scenery: Scenery, run: Run, is_cover
   dust.draw_film(pen, run.cleaning)
   pen.draw_image(scenery.fixtures, 0, 0, columns, rows)
   dust.draw_crumbs(pen, run.cleaning)
+  if run.mode == :deep { outline_dock(pen, run.dock) }
   @sparkles.draw(pen)
   if run.ending() is none {
     paths.draw_forecast(pen, run, is_covered)
   } else {
     paths.draw_trail(pen, run, min(1.0, @seconds_since_end / 2.0))
   }
+}
+
+// This shows all nine squares that the robot can dock on.
+fn outline_dock(pen: Pen, dock: Square) {
+  box(pen, "rgb(47 196 141 / 0.4)", F64(dock.x - 1), F64(dock.y - 1), 3.0, 3.0)
+  pen.stroke_style = dock_green
+  pen.line_width = 0.24
+  pen.stroke()
 }
 
 pub fn Scene.draw_robot(self, pen: Pen, run: Run, is_covered: Bool, ticks_due: F64) {

@@ -7,6 +7,7 @@ pub type Face = watchful | blindfolded | terrified | asleep
 
 pub const ink = "#322b4d"
 pub const cloth = "#e5483d"
+pub const dock_green = "#12805a"
 
 // Draws the robot at the origin, facing right. Its brushes turn, and it shivers, by `seconds`.
 pub fn draw(pen: Pen, face: Face, seconds: F64) {

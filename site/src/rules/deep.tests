@@ -72,7 +72,7 @@ test "left alone in apartment 1, the robot docks eight times, and lasts 90.6 sec
   var run = played(1, :deep, to_the_end, 1560)
   expect run.kept().percent() == 0 and run.cleaning.cleaned.size == 241 and run.bin_worth() == 1205
   play_until(edit run, 1571, false)
-  expect run.last_docking == Docking { tick: 1571, kept: 241, gain: 1205 }
+  expect run.last_docking is some(Docking { tick: 1571, kept: 241, gain: 1205, .. })
   expect run.battery == 7134 and run.kept().percent() == 21 and run.bin_worth() == 0
   var dockings = Set.of([run.last_docking])
   while run.tick(false) is not none { dockings.add(run.last_docking) }
@@ -86,7 +86,7 @@ test "left alone in apartment 1, the robot docks eight times, and lasts 90.6 sec
 
 test "the battery holds 75 seconds, and the rest is lost" {
   run = played(1, :deep, 600, 1161)
-  expect run.last_docking == Docking { tick: 1161, kept: 241, gain: 7500 - 6339 }
+  expect run.last_docking is some(Docking { tick: 1161, kept: 241, gain: 1161, .. })
   expect run.battery == 7500 and run.bin_worth() == 0
 }
 
@@ -97,7 +97,8 @@ test "after a pause, the same docking comes later" {
   expect run.cleaning.cleaned.size == 189
     and played(1, :deep, 600, 1100).cleaning.cleaned.size == 222
   play_until(edit run, 1236, true)
-  expect run.last_docking == Docking { tick: 1236, kept: 241, gain: 1205 } and run.battery == 7469
+  expect run.last_docking is some(Docking { tick: 1236, kept: 241, gain: 1205, .. })
+    and run.battery == 7469
 }
 
 // The robot is left frozen on a rug until this tick, and is then held until 87.71 seconds.

@@ -26,9 +26,9 @@ pub table Mode | label: Str {
 
 pub type Ending = drained | fell | spotless
 
-// The tick in which the robot docked, how many squares were swept by then, and how many ticks the
-// battery gained.
-pub data Docking { tick: Int, kept: Int, gain: Int }
+// When and which way the robot rolled onto the dock, how many squares were swept by then, and how
+// many ticks the battery gained.
+pub data Docking { tick: Int, heading: Heading, kept: Int, gain: Int }
 
 pub type Run {
   pub readonly mode: Mode,
@@ -251,7 +251,12 @@ fn Run.step(edit self, is_covered: Bool) -> Move {
   // A docking keeps all that's swept, this step's squares included, and records the real gain.
   claim @last_docking
     == if @docks_between(old @robot, @robot) {
-      some(Docking { tick: @ticks, kept: @cleaning.cleaned.size, gain: @battery - old @battery })
+      some(Docking {
+        tick: @ticks,
+        heading: @robot.heading,
+        kept: @cleaning.cleaned.size,
+        gain: @battery - old @battery,
+      })
     } else {
       old @last_docking
     }
@@ -274,7 +279,12 @@ fn Run.empty_bin(edit self) {
 
   gain = min(@bin_worth(), full_battery - @battery)
   @battery += gain
-  @last_docking = Docking { tick: @ticks, kept: @cleaning.cleaned.size, gain }
+  @last_docking = Docking {
+    tick: @ticks,
+    heading: @robot.heading,
+    kept: @cleaning.cleaned.size,
+    gain,
+  }
 }
 
 spec fn Run.docks_between(self, before: Robot, after: Robot) -> Bool {
