@@ -10,7 +10,8 @@ const steps_between_dots = 10
 
 pub fn draw_forecast(pen: Pen, run: Run, is_covered: Bool) {
   forecast = Forecast(run.floor, run.robot)
-  (open_range, covered_range) = (forecast.range(run, is_covered, false), forecast.range(run, is_covered, true))
+  (open_range, covered_range) =
+    (forecast.range(run, is_covered, false), forecast.range(run, is_covered, true))
   to_edge = forecast.ahead.size
   draw_dots(pen, ink, forecast.ahead + forecast.if_open, run.steps, open_range)
   draw_dots(pen, cloth, forecast.if_covered, run.steps + to_edge, covered_range - to_edge)

@@ -55,7 +55,10 @@ fn outline_dock(pen: Pen, dock: Square) {
 pub fn Scene.draw_robot(self, pen: Pen, run: Run, is_covered: Bool, ticks_due: F64) {
   at = between_ticks(run, is_covered, ticks_due)
   seconds = F64(run.battery) / F64(ticks_per_second)
-  if run.dashes(is_covered) { placed(pen, at, @angle, () => vacuum.draw_streaks(pen, seconds)) }
+  if run.dashes(is_covered) {
+    placed(pen, at, @angle, () => vacuum.draw_streaks(pen, seconds))
+  }
+
   placed(pen, at, @angle, () => vacuum.draw(pen, face_for(run, is_covered), seconds))
   if is_covered and dash_charge(run) is some(charge) {
     placed(pen, at, 0.0, () => vacuum.draw_dash_ring(pen, charge))
