@@ -33,7 +33,8 @@ pub fn Cleaning.sweep(edit self, middle: Square) {
       == ((old @cleaned).has(square) or (@target.has(square) and middle.is_within_one_of(square)))
   }
 
-  // Going over old ground earns nothing.
+  // The count never drops, and going over old ground earns nothing.
+  claim @cleaned.size >= old @cleaned.size
   claim if (old self).is_clean_around(middle) { @cleaned.size == old @cleaned.size }
 
   brushed = middle.footprint().squares()

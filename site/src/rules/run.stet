@@ -54,6 +54,10 @@ pub type Run {
   // What's kept was swept, and a quick sweep never docks.
   claim 0 <= kept_at(@last_docking) <= @cleaning.cleaned.size
   claim @mode == :deep or @last_docking is none
+  // A robot that had kept everything would have stopped before it could fall.
+  claim if @last_docking is some(docking) {
+    docking.kept != @cleaning.target.size or @floor.at(@robot.at.square()) != :stairs
+  }
   // However often the robot docks, all the time that it has had or has left is its first 75 seconds
   // and at most 0.05 for each kept square.
   claim @ticks + @battery <= 7500 + 5 * kept_at(@last_docking)
@@ -246,7 +250,9 @@ pub fn Run.tick(edit self, is_covered: Bool) -> List<Move>? {
 }
 
 fn Run.step(edit self, is_covered: Bool) -> Move {
-  proved require @floor.at(@robot.at.square()) != :stairs
+  proved require @ending() is none | some(:drained)
+
+  claim @cleaning.cleaned.size >= old @cleaning.cleaned.size
 
   // A docking keeps all that's swept, this step's squares included, and records the real gain.
   claim @last_docking
@@ -261,6 +267,7 @@ fn Run.step(edit self, is_covered: Bool) -> Move {
       old @last_docking
     }
 
+  prove @cleaning.share().cleaned < @cleaning.target.size
   was_on_dock = @is_on_dock()
   proof robot_stays_in_reach(@floor, @spots, @robot, is_covered)
   move = @robot.step(@floor, is_covered)
@@ -275,7 +282,7 @@ fn Run.step(edit self, is_covered: Bool) -> Move {
 fn Run.is_on_dock(self) -> Bool { @dock.footprint().has(@robot.at.square()) }
 
 fn Run.empty_bin(edit self) {
-  proved require @mode == :deep
+  proved require @mode == :deep and @floor.at(@robot.at.square()) != :stairs
 
   gain = min(@bin_worth(), full_battery - @battery)
   @battery += gain
@@ -297,6 +304,8 @@ spec fn Run.docks_between(self, before: Robot, after: Robot) -> Bool {
 // Each tick adds one to `ticks`, so this is as many as any run can last.
 pub proof fn every_run_ends(run: Run) {
   claim if run.ticks >= 7500 + 5 * run.cleaning.target.size { run.ending() is not none }
+
+  prove run.cleaning.share().cleaned == run.cleaning.cleaned.size
 }
 
 // Whether a step to this square would neither be a fall nor sweep up the last of the dust.
