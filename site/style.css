@@ -379,6 +379,11 @@ aside {
   .toolbar > button:not(.icon) { gap: 0.25rem; padding-inline: 0.5rem }
 }
 
+/* The smallest phones, on their side, have room only for the controls. */
+@media (orientation: landscape) and (max-width: 630px) {
+  h1 { position: absolute; clip-path: inset(50%) }
+}
+
 @media (pointer: coarse) {
   .modes kbd { display: none }
 }

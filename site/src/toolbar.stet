@@ -40,7 +40,7 @@ pub view Modes() {
           on.click={game.switch_to(mode)}
         >
           {command.label}
-          <shortcuts.KeyCaps keys={command.keys}/>
+          <kbd>{command.keys.upper_ascii()}</kbd>
         </button>
       }
     }
