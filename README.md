@@ -1,6 +1,6 @@
 # Eyes Shut, Little Vacuum
 
-A one-button game. A timid robot vacuum takes every black rug for a cliff, and bounces away from it. Cover its sensor and it will cross the rug, or roll just as happily down the stairs. Sweep as much of the apartment as you can before its 75-second battery dies.
+A one-button game. A timid robot vacuum takes every black rug for a cliff, and bounces away from it. Cover its sensor and it will cross the rug, or roll just as happily down the stairs. Sweep as much of the apartment as you can before its 75-second battery dies. In a deep clean it can also dash, and go home to recharge.
 
 It's written in Stet, whose pages are experimental. It has been tried only in Chromium.
 
@@ -9,11 +9,12 @@ It's written in Stet, whose pages are experimental. It has been tried only in Ch
 There are two ways to play every apartment, **Quick sweep** and **Deep clean**. This list describes a quick sweep, and a deep clean keeps its rules except as the next one says.
 
 - **Hold Space,** the red button or the board itself to shut the robot's eyes. The first press starts the run.
-- Dots show both ways that it can go at the next dark edge. Choosing between them is all the steering there is, and every doorway has a rug.
+- Dots show both ways that it can go at the next dark edge. They stay still on the floor, even while it's frozen. Choosing between them is all the steering there is, and every doorway has a rug.
 - Hold until it's all the way across. If it opens its eyes on a rug, it freezes, and the battery goes on draining.
 - Rugs have tassels, and stairs don't. A fall ends the run, with no stars and no record.
 - Sweeping 45%, 60% and 75% earns a star each. At the end, the board shows the trail and each room's share. A doorway counts toward the room above it or on its left, as a wide screen shows them.
-- The verdict gives the percent swept, and is in view together with the whole board. On an upright phone, the title and the toolbar move to the foot of the page to make room, until the next run. A narrow window with a mouse does that only if it's short.
+- In play, the figures, the whole board and the red button are in view together. A short upright phone has its figures beside the board, and a very small one on its side leaves out the title.
+- The verdict gives the percent swept, and is in view together with the whole board. On an upright phone, the title, the switch and the toolbar move to the foot of the page to make room, until the next run. A narrow window with a mouse does that only if it's short.
 - There are 99 apartments, and a link such as `?apartment=12` always gives the same one. The browser keeps your best in each.
 - The floor plans of apartments 1 to 99 never change, since links and saved bests depend on them.
 - Floor that furniture seals off is left out of the target. Floor that only a stairwell cuts off stays out of it too. What's left out is hatched, whether it's bare or a rug.
@@ -36,7 +37,9 @@ There are two ways to play every apartment, **Quick sweep** and **Deep clean**. 
 - The bin's worth is shown in full. A docking shows what the battery really gained, which may be less, or nothing.
 - **The score.** A flat battery or a spotless floor scores all that was swept. A fall scores the kept percent, and has no score before the first docking. Stars come at 60%, 75% and 90%.
 - Each way to play has its own bests. Those saved before there were two are Quick sweep's.
-- The dots stay still on the floor. They stop where the battery would die, allowing for a dash or a docking on the way.
+- The dots stop where the battery would die, allowing for a dash or a docking on the way, if the eyes stay as they are until the next dark edge.
+- The dock is outlined in green, and has a tag until the first press. The tag takes whichever side of it is least crowded. On an upright phone, the guide is just under the red button.
+- After a fall, the verdict gives the percents kept and swept, and the rooms show what was swept.
 
 Three rules always hold. A square pays for battery once at most, so every run ends. What's kept was swept, and is never lost. Neither way to play changes the other's bests.
 
@@ -44,33 +47,40 @@ Three rules always hold. A square pays for battery once at most, so every run en
 
 These are proved, for any floor plan and any presses.
 
-- **A square counts once.** The cleaned squares are a set within the target. Each tick cleans exactly the floor and rugs among the nine squares under the robot, unless it has fallen, and going over clean floor doesn't raise the count.
+- **A square counts once.** The cleaned squares are a set within the target. Each step cleans exactly the floor and rugs among the nine squares under the robot, unless it has fallen, and going over clean floor doesn't raise the count.
 - **The robot turns at a dark edge only while its sensor is uncovered.** Covered, it turns only at walls and furniture, and moves just as it would with no rugs there. Uncovered, it never rolls onto anything dark, so it never falls. It never rolls into a wall or furniture.
 - **The press that ends a pause on bare floor never makes the robot fall.** It doesn't shut the eyes, however long it's held, though another press still can. A press shuts them if it's made on a rug or ends no pause, and no press or release changes what another press does. Telling the rules that the run was paused is only tested.
 - **Sealed floor is left out of the target.** The target is exactly the floor and rugs that the brushes touch from the dock, and from places where the robot fits that are joined to the dock by more such places, with no stairs on the way. Unless it falls, the robot is on one of those places all through a run. So a gap that's too narrow seals floor off, and so can a stairwell.
-- **Each tick is one step.** The robot rolls, turns on the spot, or is frozen on a rug. A roll goes the way that it's heading, by 0.065 of a square to within 0.001, and only tipping into the stairs cuts it short. An edge at its side sends it back across, and any other sends it back up or down. The trail is the dock and the place of each turn.
+- **Each tick is one step, or two in a dash.** In a step, the robot rolls, turns on the spot, or is frozen on a rug. A roll goes the way that it's heading, by 0.065 of a square to within 0.001, and only tipping into the stairs cuts it short. An edge at its side sends it back across, and any other sends it back up or down. The trail is the dock and the place of each turn.
+- **A dash comes just when it should:** in a deep clean, from the 151st shut tick in a row, and never in the first 300 ticks. Its second step is left out only if the first fell or swept the last square. Telling the rules of a pause, or of a release between two ticks, is only tested.
+- **The robot docks** exactly when a step of a deep clean takes its middle onto the dock's nine squares from outside them, without falling. All that's swept by then is kept, and nothing else changes what's kept. So what's kept was swept, and never drops.
+- **A square pays once at most.** Each tick uses 0.01 s of battery, even in a dash, and each newly kept square adds 0.05 s, up to 75 s. Nothing else changes the battery. So no run lasts longer than 75 s plus 0.05 s for each square of the target.
+- **A quick sweep never dashes or docks.**
 - **The shares are right,** for the whole floor and for each room. A share counts the target's squares there, and those of them that are clean. Its percent is rounded down, and is 100 exactly when no dust is left there.
-- **A run ends** exactly when the robot falls, no dust is left or the battery is flat, and then nothing changes. Each tick uses the battery.
-- **Only a finished run that didn't fall has a score,** which is its percent. Stars come at 45%, 60% and 75%. The page notes nothing but a score as a best, and noting one never lowers a best.
+- **A run ends** exactly when the robot falls, no dust is left or the battery is flat, and then no tick changes anything. The battery is flat only if it's empty at the end of a tick, after any docking.
+- **Only a finished run has a score.** If it didn't fall, that's its percent. After a fall it's the percent at the last docking, and there's none if it never docked. Stars come at 45%, 60% and 75%, or in a deep clean at 60%, 75% and 90%. The page notes nothing but a score as a best, and noting one never lowers a best. That it's noted under the right way to play is only tested.
 - **No time is lost or gained between frames,** from 10 frames a second up. Each 10 ms is a tick, and what's left of a frame is carried over, to within a trillionth of a tick. A longer gap counts as a tenth of a second, so a slower screen slows the game.
 - **No tag is placed over the board's edge,** unless it's larger than the board, **or over a fallen robot,** unless a tag fits neither above it nor below. Measuring the board and the words, and working out the space round the robot, are only tested.
 
-The proofs stop at site/src/rules, apart from a room's percent, a tag's place and what's noted as a best. That last one relies on Stet's experimental model of a page. They don't cover making an apartment, which presses, frame time or apartment number the page passes to the rules, or what it draws. They say nothing about a call that panics, as one would for coordinates so large that they overflow.
+The proofs stop at site/src/rules, apart from a room's percent, a tag's place and what's noted as a best. That last one relies on Stet's experimental model of a page. They don't cover making an apartment, which presses, frame time, way to play or apartment number the page passes to the rules, or what it draws. They say nothing about a call that panics, as one would for coordinates so large that they overflow.
 
 These are only tested:
 
 - Each of the 99 numbers gives the apartment that it always has: every square, the rooms, the furniture and the start. On the page itself, each link is checked by the size of its target.
-- In each apartment, the robot fits at its dock, every room can be reached, the rooms add up to the whole, and the stairs are near a rug but at least two squares from any. The first three seconds are safe. Never pressing earns no star, and a player with exact timing can earn three.
+- In each apartment, the robot fits at its dock, every room can be reached, the rooms add up to the whole, and the stairs are near a rug but at least two squares from any. In both ways to play, the first press can be held for three seconds with no fall, never pressing earns no star, and a player with exact timing can earn three.
+- A deep clean of each apartment matches a plain model, tick by tick, through random holds and pauses.
 - For each square of each target, some series of bounces gets there on one battery.
 - Sample squares of floor and rug are hatched just if they're out of the target, in the one apartment with a sealed rug and in nine others.
-- The dots match where the robot then goes.
+- The dots match where the robot then goes, and stay still through a dash, a docking and a freeze.
+- The ring, the streaks and the seconds gained show when they should. The dock's tag is by the dock in every apartment.
 - The page keeps time at 60, 144 and 165 frames a second, across long gaps, and when its tab is hidden.
 - The closing picture has each room's name and share in that room. No tag covers another's letters, in any apartment, on nine sizes of board. That holds after a fall down each stairwell too, when every tag is over a square from the robot's middle, and has its own middle in its room.
 - The robot is covered just while a press that shuts its eyes is held, through random presses, pauses, restarts and looks at the list. Each way to press is tried after each kind of pause.
-- After a fall or a flat battery, the whole board, the percent, the stars, the headline and both buttons are in view with no scrolling, at 375×553, 360×640, 390×800, 667×375, 844×390 and 1280×600, with and without a touch screen. No test plays a spotless run on the page, so that verdict was only looked at.
+- In both ways to play, the switch, the figures, the whole board and the red button are in view during a run, best or no best. After a fall or a flat battery, the whole board, the percent, the stars, the headline and both buttons are. That's with no scrolling, at 375×553, 360×640, 390×800, 667×375, 844×390 and 1280×600, with and without a touch screen. No test plays a spotless run on the page, so that verdict was only looked at.
 - The board comes back after the browser's GPU restarts, and is scrolled into view for each new run.
-- A bump and a fall sound when they happen or not at all, and never while muted.
-- Saving, including from several tabs.
+- A bump and a fall sound when they happen or not at all, and never while muted. A docking has notes of its own.
+- Saving, including from several tabs. Neither way to play changes the other's bests, and old bests are Quick sweep's.
+- Links, switching, and staying in the chosen way.
 - The keys, the pointer and touch, the figures on the page, the layout on six sizes of screen, and sample pixels of the board.
 
 These are checked at run time: the generator throws away any draft that has a room mostly out of reach or an unsafe start, and it can't lay anything outside the grid.
@@ -85,4 +95,4 @@ The robot's own picture was only looked at. No person has listened to the sounds
 
 In site/src, rules/ has the rules and their claims, generator/ makes the apartments, and picture/ draws them. game.stet has the state, and the files beside it are the views and the sound. The scripts in test/ drive the built site, for what a page test can't do. A change to the generator mustn't change which apartment a number gives, and links.tests fails if it does.
 
-The page uses Stet's look, icons, data table, dialog, tooltips and shortcuts. The one button doesn't use widgets/shortcuts, which hears a key go down but not come up.
+The page uses Stet's look, icons, data table, dialog, tooltips and shortcuts. The one button doesn't use widgets/shortcuts, which hears a key go down but not come up. The switch is the look's segmented buttons, and not widgets/tabs, whose arrow keys would throw a run away, and which has a panel for each choice.
