@@ -476,7 +476,7 @@ aside {
   .verdict :is(p, .row) { width: 100% }
 }
 
-/* That isn't enough on a short phone, or where buttons for fingers make the toolbar wrap. There the
+/* That isn't enough on a short phone, or where buttons for fingers make the header tall. There the
    header goes to the very foot of the page, clear of a finger that's still tapping. */
 @media (orientation: portrait) and (max-height: 639px),
   (orientation: portrait) and (max-width: 480px) and (pointer: coarse) {
