@@ -8,7 +8,7 @@ It's written in Stet, whose pages are experimental. It has been tried only in Ch
 
 There are two ways to play every apartment, **Quick sweep** and **Deep clean**. This list describes a quick sweep, and a deep clean keeps its rules except as the next one says.
 
-- **Hold Space,** the red button or the board itself to shut the robot's eyes. The first press starts the run.
+- **Hold Space,** the red button or the board itself to shut the robot's eyes. The first press starts the run. Tap mode, below, needs no holding.
 - Dots show both ways that it can go at the next dark edge. They stay still on the floor, even while it's frozen. Choosing between them is all the steering there is, and every doorway has a rug.
 - Hold until it's all the way across. If it opens its eyes on a rug, it freezes, and the battery goes on draining.
 - Rugs have tassels, and stairs don't. A fall ends the run, with no stars and no record.
@@ -42,6 +42,18 @@ There are two ways to play every apartment, **Quick sweep** and **Deep clean**. 
 - After a fall, the verdict gives the percents kept and swept, and the rooms show what was swept.
 
 Three rules always hold. A square pays for battery once at most, so every run ends. What's kept was swept, and is never lost. Neither way to play changes the other's bests.
+
+### Tap mode
+
+- The **Tap mode** button above the board switches it, and so does T. It's off at first. The browser remembers it, for every apartment, both ways to play and every tab. It's no part of a link, and has the same stars and bests.
+- A press shuts the eyes, and they stay shut until the next press opens them. Letting go does nothing. A key's repeats aren't presses, and a press counts even while another key or finger is down.
+- The press that starts a run only starts it, so every run begins with the eyes open. Three safe seconds are promised only to eyes that are shut from the very start.
+- Shut eyes stay shut through any pause, even one for leaving the window, and are drawn so. P or the Pause button goes on with them as they were.
+- A press that ends a pause keeps its own rule, whichever way the eyes were: it leaves them open on bare floor, and shut on a rug.
+- The red button says "Tap to open its eyes" if the next press would open them, and otherwise "Tap to shut its eyes". Nothing on the page or the board says to hold.
+- Switching it, here or in another tab, opens the eyes. A run goes on, and a paused one stays paused. A key or finger that's already down does nothing more.
+
+Two rules always hold. With the eyes shut on the same ticks, a run plays and scores the same, held or tapped. (Either way, opening them between two ticks ends a dash.) With Tap mode off, everything plays as it did before there was one.
 
 ## The rules that it keeps
 
