@@ -1,6 +1,7 @@
 import random
 import test_tabs { BrowserTab, css, open_blank_tab, open_tab, role, wait }
 import ./generator/apartment { Apartment }
+import ./rules/run { Phase }
 
 with test_tabs
 
@@ -119,7 +120,7 @@ test "the robot is covered just while a press that shuts its eyes is held, and o
   start = Apartment(20).start_run()
 
   // A hand that's down stops holding if the player starts over or goes away.
-  var down = Set<Hand>(), holding = Set<Hand>(), phase = game.Phase.ready, run = copy start
+  var down = Set<Hand>(), holding = Set<Hand>(), phase = Phase.ready, run = copy start
   for step in random_steps(each(1..=8)) {
     perform(tab, step, edit down)
     match step {

@@ -5,11 +5,9 @@ import ./generator/apartment { Apartment, Number, all_numbers }
 import ./rules/button { Button, Holder }
 import ./rules/pace { Pace }
 import ./rules/records { Records }
-import ./rules/run { Mode }
+import ./rules/run { Mode, Phase }
 import ./rules/stars
 import ./sound
-
-pub type Phase = ready | rolling | paused | over
 
 // Each way to play has a slot of its own, so a tab from before there were two can't drop any bests.
 live saved_quick = storage.slot("records", Records())
@@ -22,7 +20,7 @@ pub var apartment = Apartment(@number)
 pub var run = @apartment.start_run(@mode)
 pub var phase = Phase.ready
 pub var pace = Pace()
-var button = Button()
+var button = Button(:hold)
 
 // Every page test checks these after each event.
 tested claim (@phase == :over) == (@run.ending() is not none)
@@ -69,7 +67,7 @@ pub fn visit_next() { visit(Number.of(@number + 1) else 1) }
 pub fn press(holder: Holder) {
   if @phase == :over { return }
   sound.wake()
-  @button.press(holder, @run, @phase == :paused)
+  @button.press(holder, @run, @phase)
   @phase = :rolling
 }
 
@@ -85,7 +83,7 @@ pub fn release(holder: Holder) -> Bool {
 
 // A key that's let go somewhere else may never be reported, which would leave the robot blind.
 pub fn step_away() {
-  @button = Button()
+  @button.release_all()
   if @phase == :rolling { pause() }
 }
 
@@ -106,7 +104,7 @@ pub fn restart() {
   @run = @apartment.start_run(@mode)
   @phase = :ready
   @pace = Pace()
-  @button = Button()
+  @button = Button(@button.gesture)
   show_board()
 }
 

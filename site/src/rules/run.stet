@@ -24,6 +24,7 @@ pub table Mode | label: Str {
   deep         | "Deep clean"
 }
 
+pub type Phase = ready | rolling | paused | over
 pub type Ending = drained | fell | spotless
 
 // When and which way the robot rolled onto the dock, how many squares were swept by then, and how
