@@ -262,7 +262,11 @@ aside {
 
 /* The toolbar and the list of apartments */
 
+/* Its labels take two lines before the header takes another row. */
 .modes {
+  flex: 1 1 min-content;
+  flex-wrap: nowrap;
+  max-width: max-content;
   padding: 0;
 }
 
@@ -271,12 +275,32 @@ aside {
 }
 
 .modes button {
+  flex: auto;
   gap: 0.4rem;
-  white-space: nowrap;
+  padding-block: 0;
+  line-height: 1.05;
+  white-space: normal;
 }
 
 .modes button[aria-pressed="true"] {
   background: var(--ink);
+  color: white;
+}
+
+/* It's as tall as its row, and makes that no taller. */
+.tap-mode {
+  align-self: stretch;
+  width: 2.75rem;
+  height: auto;
+  min-height: 0;
+  padding: 0;
+  font-size: 0.75rem;
+  line-height: 1.05;
+  white-space: normal;
+}
+
+.tap-mode[aria-pressed="true"] {
+  background: var(--coral);
   color: white;
 }
 

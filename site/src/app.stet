@@ -7,7 +7,7 @@ import ./picture/labels { CanvasTags, Tags }
 import ./report
 import ./rules/records { Records }
 import ./rules/stars
-import ./toolbar { Modes, Toolbar }
+import ./toolbar { Modes, TapMode, Toolbar }
 import ./verdict { Verdict }
 
 with Tags = CanvasTags {}
@@ -28,6 +28,7 @@ view Page() {
     <header>
       <h1>"Eyes Shut, " <em>"Little Vacuum"</em></h1>
       <Modes/>
+      <TapMode/>
       <Toolbar/>
     </header>
     <div class="stage"><HoldArea><Board/></HoldArea></div>

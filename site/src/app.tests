@@ -103,7 +103,7 @@ test "in play, the switch, the figures, the board and the button are in view, be
         "header button", ".total strong", ".battery b", ".bin p", "canvas", ".prompt p",
         ".blindfold",
       ]
-      expect_in_view(tab, parts, 11 + bin_figures, width, height)
+      expect_in_view(tab, parts, 12 + bin_figures, width, height)
       expect tab.bounding_box(css("canvas")).width >= board_width
       expect tab.bounding_box(css("main")).y == 0.0 and not tab.overflows_horizontally(css("html"))
     }

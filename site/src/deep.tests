@@ -1,13 +1,11 @@
 // A deep clean, played on the page. Its rules are tested tick by tick in rules/deep.tests.
 import test_tabs { BrowserTab, css, open_tab, role, wait }
-import ./helpers { expect_in_view, open_on }
+import ./helpers { expect_in_view, open_on, squares_swept }
 
 with test_tabs
 
 // The percent swept, the battery, the percent kept and the bin's worth.
 fn figures(tab: BrowserTab) -> List<Text> { tab.texts(css(".total strong, .battery b, .bin b")) }
-
-fn squares_swept(tab: BrowserTab) -> Int? { tab.texts(css(".total p span"))[0].cut(' ').0.to_int() }
 
 fn tap_to_start() -> BrowserTab {
   tab = open_tab("/?apartment=1&mode=deep")

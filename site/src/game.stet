@@ -2,7 +2,7 @@
 import router
 import storage
 import ./generator/apartment { Apartment, Number, all_numbers }
-import ./rules/button { Button, Holder }
+import ./rules/button { Button, Gesture, Holder }
 import ./rules/pace { Pace }
 import ./rules/records { Records }
 import ./rules/run { Mode, Phase }
@@ -14,20 +14,30 @@ live saved_quick = storage.slot("records", Records())
 live saved_deep = storage.slot("deep_records", Records())
 pub live records = if @mode == :deep { @saved_deep.value } else { @saved_quick.value }
 
+live tap_mode = storage.slot("tap_mode", false, on.outside_change: follow_tap_mode())
+pub live gesture = if @tap_mode.value { Gesture.tap } else { Gesture.hold }
+
 pub var mode = linked_mode()
 pub var number = first_number()
 pub var apartment = Apartment(@number)
 pub var run = @apartment.start_run(@mode)
 pub var phase = Phase.ready
 pub var pace = Pace()
-var button = Button(:hold)
+var button = Button(@gesture)
 
 // Every page test checks these after each event.
 tested claim (@phase == :over) == (@run.ending() is not none)
 tested claim @run.trail[0].square() == @apartment.dock
 tested claim @run.mode == @mode
+tested claim @button.gesture == @gesture
 
-pub live is_covered = @button.shuts_eyes() and @phase == :rolling
+// Eyes that a tap has shut are shown shut in a pause too, since no hand is there as a reminder.
+pub live is_covered = match @phase {
+  :rolling => @button.shuts_eyes()
+  :paused => @button.is_latched
+  :ready | :over => false
+}
+
 pub live is_dashing = @run.dashes(@is_covered)
 pub live is_frozen = @phase == :rolling and not @is_covered and @run.is_on_rug()
 pub live stars_earned = stars.so_far(@run)
@@ -69,16 +79,31 @@ pub fn press(holder: Holder) {
   sound.wake()
   @button.press(holder, @run, @phase)
   @phase = :rolling
+  break_dash_if_open()
 }
 
 // Returns whether this was holding the button.
 pub fn release(holder: Holder) -> Bool {
   was_holding = @button.release(holder)
   if was_holding { sound.wake() }
-
-  // The next press may come before any tick has seen that the eyes were open.
-  if not @button.shuts_eyes() { @run.break_dash() }
+  break_dash_if_open()
   was_holding
+}
+
+// The next press may come before any tick has seen that the eyes were open.
+fn break_dash_if_open() {
+  if not @button.shuts_eyes() { @run.break_dash() }
+}
+
+pub fn toggle_tap_mode() {
+  @tap_mode.set(not @tap_mode.value)
+  follow_tap_mode()
+}
+
+fn follow_tap_mode() {
+  if @button.gesture == @gesture { return }
+  @button.switch_to(@gesture)
+  break_dash_if_open()
 }
 
 // A key that's let go somewhere else may never be reported, which would leave the robot blind.
@@ -104,7 +129,7 @@ pub fn restart() {
   @run = @apartment.start_run(@mode)
   @phase = :ready
   @pace = Pace()
-  @button = Button(@button.gesture)
+  @button = Button(@gesture)
   show_board()
 }
 

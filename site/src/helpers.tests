@@ -8,6 +8,10 @@ pub fn color_at(tab: BrowserTab, x: F64, y: F64) -> TestColor {
   tab.color_at(css(".stage canvas"), x * scale, y * scale)
 }
 
+pub fn squares_swept(tab: BrowserTab) -> Int? {
+  tab.texts(css(".total p span"))[0].cut(' ').0.to_int()
+}
+
 // The run as the rules play it, with no page and no presses.
 pub fn left_alone(number: Number, ticks: Int) -> Run {
   var run = Apartment(number).start_run()

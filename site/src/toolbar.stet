@@ -7,12 +7,13 @@ import ./game
 import ./rules/run { Mode }
 import ./sound
 
-type Choice = pause | restart | mute | play(Mode)
+type Choice = pause | restart | mute | tap_mode | play(Mode)
 
 const commands: List<Command<Choice>> = [
   Command { id: Choice.pause, label: "Pause", keys: "p" },
   Command { id: Choice.restart, label: "Start over", keys: "r" },
   Command { id: Choice.mute, label: "Mute", keys: "m" },
+  Command { id: Choice.tap_mode, label: "Tap mode", keys: "t" },
   Command { id: Choice.play(:quick), label: Mode.quick.label, keys: "q" },
   Command { id: Choice.play(:deep), label: Mode.deep.label, keys: "d" },
 ]
@@ -25,6 +26,7 @@ pub fn press_key(event: KeyEvent) {
     :pause => game.toggle_pause()
     :restart => game.restart()
     :mute => sound.toggle()
+    :tap_mode => game.toggle_tap_mode()
     :play(mode) => game.switch_to(mode)
   }
 }
@@ -45,6 +47,22 @@ pub view Modes() {
       }
     }
   </div>
+}
+
+// Enter may still be down from play, and each of its repeats would be a click.
+pub view TapMode() {
+  <button
+    class="tap-mode"
+    aria-label="Tap mode"
+    aria-keyshortcuts="t"
+    aria-pressed={game.gesture == :tap}
+    data-tip="Tap to shut its eyes, and again to open them"
+    data-tip-keys="T"
+    on.click={game.toggle_tap_mode()}
+    on.keydown.enter={if event.repeat { event.prevent_default() }}
+  >
+    "Tap mode"
+  </button>
 }
 
 pub view Toolbar() {

@@ -1,0 +1,94 @@
+// Switching Tap mode on and off. Playing with it is tested in tap.tests.
+import test_tabs { BrowserTab, css, open_tab, role, wait }
+import ./helpers { expect_in_view, open_on, screens }
+
+with test_tabs
+
+fn is_on(tab: BrowserTab) -> Bool { tab.attribute("Tap mode", "aria-pressed") == "true" }
+
+test "Tap mode is off at first, is remembered everywhere, and leaves the link and the bests alone" {
+  set_time_limit(120s)
+  tab = open_tab("/")
+  tab.store(:local, "records", `{"bests":[[1,62]]}`)
+  tab.visit("/?apartment=1")
+  expect tab.attribute("Tap mode", "aria-pressed") == "false"
+  tab.press("t")
+  expect is_on(tab) and tab.address() == "/?apartment=1"
+  tab.reload()
+  expect is_on(tab)
+  for address in ["/?apartment=2", "/?apartment=1&mode=deep", "/?apartment=1"] {
+    tab.visit(address)
+    tab.key_down("space")
+    expect is_on(tab) and tab.has_text(role(:status), "Eyes open.")
+    tab.key_up("space")
+  }
+
+  expect tab.is_visible("Best 62%") and tab.stored(:local, "records") == `{"bests":[[1,62]]}`
+  tab.click("Tap mode")
+  tab.reload()
+  expect not is_on(tab)
+}
+
+test "Tap mode works even if the browser can't save it" {
+  tab = open_tab("/")
+  tab.set_storage_full(true)
+  tab.press("t")
+  for _ in 0..2 { tab.press("space") }
+  expect is_on(tab) and tab.has_text(css(".prompt"), "Eyes shut.")
+}
+
+test "a switch, here or in another tab, opens the eyes, and what's down does nothing more" {
+  set_time_limit(120s)
+  (tab, other) = (open_tab("/"), open_tab("/"))
+  tab.set_frame_rate(10)
+  other.set_frame_rate(10)
+  switcher = each("key", "button", "other tab")
+  for turns_on in [true, false] {
+    tab.key_down("space")
+    expect tab.has_text(role(:status), "Eyes shut.")
+    match switcher {
+      "key" => tab.press("t")
+      "button" => tab.click("Tap mode")
+      else => other.press("t")
+    }
+
+    wait(1s)
+    expect tab.has_text(role(:status), "Eyes open.")
+    tab.key_repeat("space")
+    tab.key_up("space")
+    expect tab.has_text(role(:status), "Eyes open.")
+    expect is_on(tab) == turns_on and is_on(other) == turns_on
+  }
+
+  expect tab.texts(css(".battery b")) == ["73 s"]
+}
+
+test "Enter that's still down from the red button doesn't switch Tap mode back" {
+  tab = open_tab("/")
+  tab.focus(css(".blindfold"))
+  tab.key_down("enter")
+  tab.click("Tap mode")
+  tab.key_repeat("enter")
+  tab.key_up("enter")
+  expect is_on(tab) and tab.has_text(role(:status), "Eyes open.")
+  tab.press_in("Tap mode", "enter")
+  expect not is_on(tab)
+}
+
+test "on any screen, a finger can switch Tap mode in play, and everything stays in view" {
+  set_time_limit(180s)
+  (width, height, board_width) = screens[each(0..screens.size)]
+  tab = open_on("/?apartment=99&mode=deep", width, height, true)
+  tab.store(:local, "deep_records", `{"bests":[[99,100]]}`)
+  tab.tap(css("canvas"))
+  for turns_on in [true, false] {
+    tab.tap("Tap mode")
+    expect is_on(tab) == turns_on and tab.is_visible("Best 100%")
+    parts = [
+      "header button", ".total strong", ".battery b", ".bin p", "canvas", ".prompt p", ".blindfold",
+    ]
+    expect_in_view(tab, parts, 14, width, height)
+    expect tab.bounding_box(css("canvas")).width >= board_width
+    expect tab.bounding_box(css("main")).y == 0.0 and not tab.overflows_horizontally(css("html"))
+  }
+}
