@@ -1,16 +1,10 @@
 // Real screens' frames don't come to whole ticks, and sometimes there's a long gap between two.
 import test_tabs { BrowserTab, css, open_tab, wait }
-import ./helpers { left_alone }
+import ./helpers { left_alone, ticks_left }
 
 with test_tabs
 
-// The battery's bar is fine enough to show each of its 7,500 ticks.
-fn ticks_played(tab: BrowserTab) -> Int {
-  style = tab.attribute(css(".battery .bar span"), "style")
-  width = style?.strip_prefix("width: ")?.strip_suffix("%;")?.to_float()
-  percent = width else panic("the battery's bar has no width")
-  7500 - (75.0 * percent).round().to_int_clamped(0, 7500)
-}
+fn ticks_played(tab: BrowserTab) -> Int { 7500 - ticks_left(tab) }
 
 fn open_at(frame_rate: Int, number: Number) -> BrowserTab {
   tab = open_tab("/?apartment={number}")

@@ -28,7 +28,7 @@ pub view Hint() {
     match game.phase {
       :ready => "Press Space or tap to start."
       :paused => "Paused. Press Space or tap to go on."
-      :rolling if game.is_frozen => "Frozen with fright! Hold to go on."
+      :rolling if game.is_frozen => "Frozen with fright! {game.gesture.verb} to go on."
       :rolling if game.is_dashing => "Eyes shut. Dashing! Mind the stairs!"
       :rolling if game.is_covered => "Eyes shut. Mind the stairs!"
       :rolling | :over => "Eyes open. It turns at anything dark."

@@ -12,6 +12,14 @@ pub fn squares_swept(tab: BrowserTab) -> Int? {
   tab.texts(css(".total p span"))[0].cut(' ').0.to_int()
 }
 
+// The battery's bar is fine enough to show each of its 7,500 ticks.
+pub fn ticks_left(tab: BrowserTab) -> Int {
+  style = tab.attribute(css(".battery .bar span"), "style")
+  width = style?.strip_prefix("width: ")?.strip_suffix("%;")?.to_float()
+  percent = width else panic("the battery's bar has no width")
+  (75.0 * percent).round().to_int_clamped(0, 7500)
+}
+
 // The run as the rules play it, with no page and no presses.
 pub fn left_alone(number: Number, ticks: Int) -> Run {
   var run = Apartment(number).start_run()

@@ -1,6 +1,7 @@
 // What the page says when a run is over.
 import ./game
 import ./report { Stars }
+import ./rules/button { Gesture }
 import ./rules/run { Ending, Mode }
 import ./rules/stars
 
@@ -29,7 +30,7 @@ pub view Verdict(ending: Ending) {
         "{game.run.cleaning.share().percent()}% swept."
       </b>
       " "
-      <span>{remark(game.mode, ending, stars.score(game.run))}</span>
+      <span>{remark(game.mode, ending, stars.score(game.run), game.gesture)}</span>
     </p>
     <div class="row">
       <button disabled={not @is_settled} on.click={game.restart()}>"Try again"</button>
@@ -51,7 +52,7 @@ table why_no_score(mode: Mode) -> Str {
   :deep  => "It never docked, so there's no score."
 }
 
-fn remark(mode: Mode, ending: Ending, score: Int?) -> Text {
+fn remark(mode: Mode, ending: Ending, score: Int?, gesture: Gesture) -> Text {
   percent = score else return why_no_score(mode)
   earned = stars.for_percent(mode, percent)
   goal = stars.goals(mode).get(earned) else return "All three stars. What a brave little vacuum!"
@@ -61,11 +62,11 @@ fn remark(mode: Mode, ending: Ending, score: Int?) -> Text {
   }
 
   if ending == :fell { return "Keep {goal}% for a star. A fall loses the bin." }
-  "Sweep {goal}% for a star. Hold the button at a door's rug to change rooms."
+  "Sweep {goal}% for a star. {gesture.verb} the button at a door's rug to change rooms."
 }
 
-expect remark(:quick, :drained, 45) == "That earns 1 star. Sweep 60% for the next."
-expect remark(:quick, :drained, 74) == "That earns 2 stars. Sweep 75% for the next."
-expect remark(:quick, :drained, 75).starts_with("All three stars.")
-expect remark(:deep, :drained, 75) == "That earns 2 stars. Sweep 90% for the next."
-expect remark(:deep, :fell, 90).starts_with("All three stars.")
+expect remark(:quick, :drained, 45, :hold) == "That earns 1 star. Sweep 60% for the next."
+expect remark(:quick, :drained, 74, :hold) == "That earns 2 stars. Sweep 75% for the next."
+expect remark(:quick, :drained, 75, :hold).starts_with("All three stars.")
+expect remark(:deep, :drained, 75, :hold) == "That earns 2 stars. Sweep 90% for the next."
+expect remark(:deep, :fell, 90, :hold).starts_with("All three stars.")

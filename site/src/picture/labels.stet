@@ -3,6 +3,7 @@ import browser
 import math { tau }
 import ../generator/apartment { Apartment }
 import ../generator/layout { Room }
+import ../rules/button { Gesture }
 import ../rules/cleaning { Cleaning }
 import ../rules/floor { Area, columns, rows }
 import ../rules/robot { Point }
@@ -52,9 +53,14 @@ pub fn warnings(apartment: Apartment) -> List<Tag> {
   })
 }
 
-pub fn lesson(apartment: Apartment) -> Tag {
+pub fn lesson(apartment: Apartment, gesture: Gesture) -> Tag {
   door = apartment.doors.min_by(distance_from_middle) else panic("every apartment has doors")
-  Tag { words: "Hold to cross a rug", brief: "Hold", at: middle_of(door), lift: 2.2 }
+  Tag {
+    words: "{gesture.verb} to cross a rug",
+    brief: gesture.verb,
+    at: middle_of(door),
+    lift: 2.2,
+  }
 }
 
 fn distance_from_middle(area: Area) -> Int {
@@ -81,8 +87,9 @@ pub fn gain(run: Run) -> Tag? {
   Tag { words, brief: words, at, color: dock_green }
 }
 
-pub fn cry(robot: Point) -> Tag {
-  Tag { words: "Eek! Keep holding!", brief: "Eek!", at: in_squares(robot), lift: 2.0 }
+pub fn cry(robot: Point, gesture: Gesture) -> Tag {
+  words = if gesture == :hold { "Eek! Keep holding!" } else { "Eek! Tap again!" }
+  Tag { words, brief: "Eek!", at: in_squares(robot), lift: 2.0 }
 }
 
 pub fn draw(pen: Pen, tags: [Tag], fallen: (F64, F64)?) {

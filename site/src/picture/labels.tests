@@ -75,6 +75,23 @@ test "the robot cries out for as long as it's frozen on a rug" with Tags = Undra
   expect next_words() == []
 }
 
+test "in Tap mode, no tag says to hold" with Tags = UndrawnTags {} {
+  set_time_limit(120s)
+  tab = open_tab("/?apartment=1")
+  tab.set_frame_rate(10)
+  tab.press("t")
+  expect next_words() == ["Stairs!", "Tap to cross a rug"]
+  tab.press("d")
+
+  // The robot docks just before it freezes, and the last wait lets that tag go.
+  for time in [6s, 12.9s, 1.5s] {
+    tab.press("space")
+    wait(time)
+  }
+
+  expect next_words() == ["Eek! Tap again!"]
+}
+
 test "a deep clean points out its dock until the first press" with Tags = UndrawnTags {} {
   tab = open_tab("/?apartment=1")
   tab.set_frame_rate(10)

@@ -1,4 +1,5 @@
 import ../generator/apartment { Apartment, last_number }
+import ../rules/button { Gesture }
 import ./labels
 import ./shapes { middle_of }
 
@@ -41,9 +42,14 @@ fn expect_readable(sheet: Sheet, pills: [Pill]) {
 test "in every apartment, on a board of any size, each tag's letters are all in view" {
   number = each(1..=last_number)
   apartment = Apartment(number)
-  var opening = labels.warnings(apartment)
-  if number == 1 { opening.push(labels.lesson(apartment)) }
-  for tags in closings_of(apartment) + [opening, [labels.dock(apartment)] + opening] {
+  var groups = closings_of(apartment)
+  for gesture in Gesture.all {
+    var opening = labels.warnings(apartment)
+    if number == 1 { opening.push(labels.lesson(apartment, gesture)) }
+    groups += [opening, [labels.dock(apartment)] + opening]
+  }
+
+  for tags in groups {
     for sheet in sheets() { expect_readable(sheet, sheet.lay_out(tags, none, width_of)) }
   }
 }

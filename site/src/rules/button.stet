@@ -5,7 +5,10 @@ import ./run { Phase, Run }
 pub type Holder = key(Text) | pointer(Int)
 
 // The eyes are shut for as long as the button is held, or in Tap mode from one press to the next.
-pub type Gesture = hold | tap
+pub table Gesture | verb: Str {
+  hold | "Hold"
+  tap | "Tap"
+}
 
 pub type Button {
   pub readonly gesture: Gesture,
@@ -62,7 +65,7 @@ pub fn Button.press(edit self, holder: Holder, run: Run, phase: Phase) {
   @presses[holder] = @gesture == :hold and (phase != :paused or run.is_on_rug())
 }
 
-fn Button.would_tap_shut(self, run: Run, phase: Phase) -> Bool {
+pub fn Button.would_tap_shut(self, run: Run, phase: Phase) -> Bool {
   match phase {
     :ready | :over => false
     :rolling => not @is_latched

@@ -1,0 +1,164 @@
+// Playing in Tap mode.
+import test_tabs { BrowserTab, css, open_tab, role, wait }
+import ./helpers { squares_swept, ticks_left }
+
+with test_tabs
+
+fn open_tapping(address: Str) -> BrowserTab {
+  tab = open_tab(address)
+  tab.set_frame_rate(10)
+  tab.press("t")
+  tab
+}
+
+// The hint, and the words on the red button.
+fn prompt(tab: BrowserTab) -> List<Text> { tab.texts(css(".prompt p, .blindfold")) }
+
+const eyes_open: List<Text> = ["Eyes open. It turns at anything dark.", "Tap to shut its eyes"]
+const eyes_shut: List<Text> = ["Eyes shut. Mind the stairs!", "Tap to open its eyes"]
+
+fn says_to_hold(tab: BrowserTab) -> Bool { tab.screen().lower_ascii().contains("hold") }
+
+fn tap_and_wait(tab: BrowserTab, time: Duration) {
+  tab.press("space")
+  wait(time)
+}
+
+fn deep_clean_shut_from_six_seconds_until(time: Duration) -> BrowserTab {
+  tab = open_tapping("/?apartment=1&mode=deep")
+  tap_and_wait(tab, 6s)
+  tap_and_wait(tab, time - 6s)
+  tab
+}
+
+test "the press that starts a run only starts it, however long it repeats" {
+  set_time_limit(120s)
+  tab = open_tapping("/?apartment=20")
+  expect prompt(tab) == ["Press Space or tap to start.", "Tap to shut its eyes"]
+  is_on = each(true, false)
+  if not is_on { tab.press("t") }
+  expect says_to_hold(tab) != is_on
+  tab.key_down("space")
+  for _ in 0..17 {
+    wait(200ms)
+    tab.key_repeat("space")
+    expect (prompt(tab) == eyes_open) == is_on
+  }
+
+  wait(100ms)
+  expect tab.is_visible("Those were the stairs") != is_on
+  wait(1.5s)
+  expect squares_swept(tab) == (if is_on { 80 } else { 87 })
+}
+
+test "a tap shuts the eyes, and the robot falls unless another opens them" {
+  set_time_limit(120s)
+  tab = open_tapping("/?apartment=20")
+  tab.set_frame_rate(50)
+  tap_and_wait(tab, 1s)
+  tap_and_wait(tab, 800ms)
+  expect prompt(tab) == eyes_shut
+  if each(true, false) {
+    tab.set_frame_rate(10)
+    tap_and_wait(tab, 3.2s)
+    expect prompt(tab) == eyes_open and squares_swept(tab) == 80
+  } else {
+    wait(100ms)
+    expect prompt(tab) == eyes_shut
+    wait(20ms)
+    expect tab.is_visible("Those were the stairs") and squares_swept(tab) == 45
+  }
+}
+
+test "two taps play a whole deep clean, for the same best, and the next starts with open eyes" {
+  set_time_limit(180s)
+  tab = deep_clean_shut_from_six_seconds_until(7.4s)
+  expect prompt(tab) == eyes_shut
+  wait(100ms)
+  expect tab.has_text(role(:status), "Dashing!")
+  wait(4.1s)
+  expect tab.texts(css(".bin b"))[0] == "0%"
+  wait(100ms)
+  expect tab.texts(css(".bin b"))[0] == "21%"
+  wait(60.3s)
+  expect not tab.is_visible("Those were the stairs")
+  wait(100ms)
+  expect tab.texts(css(".verdict :is(.stars, h2, b)"))
+    == ["★★☆", "Those were the stairs", "82% kept, 87% swept."]
+  expect tab.is_visible("Best 82%")
+  wait(1s)
+  tab.click("Try again")
+  tap_and_wait(tab, 100ms)
+  expect prompt(tab) == eyes_open
+  tab.press("t")
+  expect tab.is_visible("Best 82%")
+}
+
+test "a tap on a rug freezes the robot, and another gets it to the dock in the last tick" {
+  set_time_limit(180s)
+  tab = deep_clean_shut_from_six_seconds_until(18.9s)
+  tap_and_wait(tab, 36.5s)
+  expect prompt(tab) == ["Frozen with fright! Tap to go on.", "Tap to shut its eyes"]
+  expect squares_swept(tab) == 267 and not says_to_hold(tab)
+  tab.set_frame_rate(50)
+  wait(20ms)
+  tab.set_frame_rate(10)
+  tap_and_wait(tab, 32.2s)
+  tab.set_frame_rate(100)
+  wait(80ms)
+  expect ticks_left(tab) == 1
+  wait(10ms)
+  expect ticks_left(tab) == 3245 and tab.has_text(role(:status), "Dashing!")
+}
+
+test "a finger's tap counts while Space is down, and letting go of Space changes nothing" {
+  set_time_limit(120s)
+  tab = open_tapping("/?apartment=1&mode=deep")
+  tap_and_wait(tab, 6s)
+  tab.key_down("space")
+  wait(3.5s)
+  taps = each(0..=2)
+  for _ in 0..taps { tab.tap(css("canvas")) }
+  wait(500ms)
+  earlier = prompt(tab)
+  tab.key_up("space")
+  expect prompt(tab) == earlier
+  expect earlier
+    == [["Eyes shut. Dashing! Mind the stairs!", eyes_shut[1]], eyes_open, eyes_shut][taps]
+  wait(1s)
+  expect squares_swept(tab) == (if taps == 0 { 222 } else { 189 })
+}
+
+test "switching Tap mode off opens the eyes, and the run goes on by holding" {
+  set_time_limit(120s)
+  tab = deep_clean_shut_from_six_seconds_until(9.5s)
+  tab.press("t")
+  expect prompt(tab) == [eyes_open[0], "Hold to shut its eyes"]
+  wait(1.5s)
+  tab.key_down("space")
+  wait(1.5s)
+  expect squares_swept(tab) == 222
+  wait(600ms)
+  expect ticks_left(tab) == 6190
+  tab.set_frame_rate(100)
+  wait(10ms)
+  expect ticks_left(tab) == 7394
+}
+
+test "a switch ends a dash, even if the next press comes before any tick" {
+  set_time_limit(120s)
+  tab = deep_clean_shut_from_six_seconds_until(7.5s)
+  expect tab.has_text(role(:status), "Dashing!")
+  tab.press("t")
+  tab.key_down("space")
+  expect tab.texts(role(:status)) == eyes_shut[..1]
+}
+
+test "the verdict's advice says to tap" {
+  set_time_limit(180s)
+  tab = open_tapping("/?apartment=1")
+  tap_and_wait(tab, 75s)
+  expect tab.has_text(css(".verdict"), "Tap the button at a door's rug") and not says_to_hold(tab)
+  tab.press("t")
+  expect tab.has_text(css(".verdict"), "Hold the button at a door's rug")
+}
