@@ -55,7 +55,10 @@ fn draw(pen: Pen, scene: Scene, scenery: Scenery) {
   var tags = List<Tag>()
   if game.phase == :ready and game.mode == :deep { tags.push(labels.dock(game.apartment)) }
   if game.phase == :ready { tags += labels.warnings(game.apartment) }
-  if game.phase == :ready and game.number == 1 { tags.push(labels.lesson(game.apartment, game.gesture)) }
+  if game.phase == :ready and game.number == 1 {
+    tags.push(labels.lesson(game.apartment, game.gesture))
+  }
+
   if game.is_frozen { tags.push(labels.cry(game.run.robot.at, game.gesture)) }
   if scene.has_settled() {
     tags += labels.room_shares(game.apartment.rooms, game.run.cleaning)

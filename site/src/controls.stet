@@ -11,7 +11,11 @@ pub view BlindfoldButton() {
       on.keydown={if event.key == "Enter" { hold_key(event) }}
     >
       <Icon name={if game.is_covered { icons.eye_closed } else { icons.eye }}/>
-      if game.next_tap_opens { "Tap to open its eyes" } else { "{game.gesture.verb} to shut its eyes" }
+      if game.next_tap_opens {
+        "Tap to open its eyes"
+      } else {
+        "{game.gesture.verb} to shut its eyes"
+      }
     </button>
   </HoldArea>
 }

@@ -149,3 +149,35 @@ test "the robot is covered just while a press that shuts its eyes is held, and o
     if run.ending() is not none { break }
   }
 }
+
+test "in Tap mode, only a press or starting over changes the eyes, and the run follows them" {
+  set_time_limit(300s)
+  tab = open_tab("/?apartment=20")
+  tab.set_frame_rate(10)
+  tab.press("t")
+  start = Apartment(20).start_run()
+  var down = Set<Hand>(), is_shut = false, phase = Phase.ready, run = copy start
+  for step in random_steps(each(1..=4)) {
+    perform(tab, step, edit down)
+    match step {
+      :move(hand) if down.has(hand) => {
+        if phase == :rolling { is_shut = not is_shut }
+        if phase == :paused { is_shut = run.floor.at(run.robot.at.square()) == :rug }
+        phase = :rolling
+      }
+      :move(_) => {}
+      :pause if phase == :paused => phase = :rolling
+      :pause | :leave_tab | :look_at_list => if phase == :rolling { phase = :paused }
+      :start_over => (is_shut, phase, run) = (false, :ready, copy start)
+    }
+
+    expect tab.attribute(css(".blindfold"), "aria-pressed") == "{is_shut}"
+    wait(400ms)
+    if phase == :rolling {
+      for _ in 0..40 { _ = run.tick(is_shut) }
+    }
+
+    expect tab.texts(css(".total p span")) == ["{run.cleaning.cleaned.size} of 1,058 squares"]
+    if run.ending() is not none { break }
+  }
+}

@@ -90,6 +90,11 @@ test "a robot whose eyes are held shut through a pause falls just as it would wi
 type Pause = key | button | leaving | list
 type Hand = space | enter | mouse(Text) | finger(Text)
 
+fn every_hand() -> List<Hand> {
+  (button, board) = (css(".blindfold"), css("canvas"))
+  [:space, :enter, :mouse(button), :mouse(board), :finger(button), :finger(board)]
+}
+
 fn pause_by(tab: BrowserTab, pause: Pause) {
   match pause {
     :key => tab.press("p")
@@ -134,23 +139,56 @@ test "whatever paused the run, and whichever hand goes on, it shuts the eyes onl
   (time, status) = each((3.46s, "Eyes open."), (2.4s, "Eyes shut."))
   tab = hold_space_for(time)
   tab.key_up("space")
-  (button, board) = (css(".blindfold"), css("canvas"))
-  hands: List<Hand> = [
-    :space,
-    :enter,
-    :mouse(button),
-    :mouse(board),
-    :finger(button),
-    :finger(board),
-  ]
   for pause in Pause.all {
-    for hand in hands {
+    for hand in every_hand() {
       pause_by(tab, pause)
       expect tab.has_text(role(:status), "Paused.")
       for expected in [status, "Eyes shut."] {
         put_down(tab, hand)
         expect tab.has_text(role(:status), expected)
         lift(tab, hand)
+      }
+    }
+  }
+}
+
+// The same run as `hold_space_for` plays, in Tap mode.
+fn tap_shut_for(time: Duration) -> BrowserTab {
+  tab = open_tab("/?apartment=20")
+  tab.set_frame_rate(50)
+  for key in ["t", "space", "space"] { tab.press(key) }
+  wait(time)
+  tab
+}
+
+test "in Tap mode, shut eyes stay shut through any pause, and P goes on with them" {
+  set_time_limit(120s)
+  tab = tap_shut_for(1s)
+  for pause in Pause.all {
+    pause_by(tab, pause)
+    expect tab.has_text(role(:status), "Paused.")
+    expect tab.attribute(css(".blindfold"), "aria-pressed") == "true"
+    tab.press("p")
+  }
+
+  expect_fall_in(tab, 2.5s)
+}
+
+test "in Tap mode, any press that ends a pause shuts the eyes only on a rug, and the next flips them" {
+  set_time_limit(300s)
+  (time, is_on_rug) = each((3.46s, false), (2.4s, true))
+  tab = tap_shut_for(time)
+  for pause in Pause.all {
+    // Hands take two turns or three, so that pauses come with the eyes both open and shut.
+    for i, hand in every_hand() {
+      was_shut = tab.has_text(role(:status), "Eyes shut.")
+      pause_by(tab, pause)
+      expect tab.is_visible("Tap to open its eyes") == (was_shut and not is_on_rug)
+      for is_shut in [is_on_rug, not is_on_rug, is_on_rug][..2 + i % 2] {
+        put_down(tab, hand)
+        lift(tab, hand)
+        expect tab.has_text(role(:status), "Eyes shut.") == is_shut
+        expect tab.is_visible("Tap to open its eyes") == is_shut
       }
     }
   }

@@ -1,4 +1,5 @@
 // Playing in Tap mode.
+import random
 import test_tabs { BrowserTab, css, open_tab, role, wait }
 import ./helpers { squares_swept, ticks_left }
 
@@ -161,4 +162,43 @@ test "the verdict's advice says to tap" {
   expect tab.has_text(css(".verdict"), "Tap the button at a door's rug") and not says_to_hold(tab)
   tab.press("t")
   expect tab.has_text(css(".verdict"), "Hold the button at a door's rug")
+}
+
+// Plays until the run ends, with the eyes shut and open by turns, and gives the figures as they go.
+fn figures_of_run(tab: BrowserTab, seed: Int, taps: Bool) -> List<Text> {
+  var rng = random.new(seed), figures = List<Text>(), is_shut = false
+  tab.press("space")
+  while tab.count(css(".verdict")) == 0 {
+    is_shut = not is_shut
+    if taps {
+      tab.press("space")
+    } else if is_shut {
+      tab.key_down("space")
+    } else {
+      tab.key_up("space")
+    }
+
+    // Most spells with the eyes shut are long enough to dash, and some glances take no time at all.
+    wait(100ms * (if is_shut { rng.below(50) } else { 5 * rng.below(3) }))
+    figures += tab.texts(css(".total p, .share b, .bin b")) + ["{ticks_left(tab)}"]
+  }
+
+  if is_shut and not taps { tab.key_up("space") }
+  figures + tab.texts(css(".verdict :is(.stars, h2)")) + tab.texts(css(".toolbar > b"))
+}
+
+test "with the eyes shut on the same ticks, a run plays and scores the same, held or tapped" {
+  set_time_limit(300s)
+  (address, seed, last_figure) =
+    each(("/?apartment=1&mode=deep", 5, "Best 39%"), ("/?apartment=3", 3, "Those were the stairs"))
+  var runs = List<List<Text>>()
+  for taps in [false, true] {
+    tab = open_tab(address, browser: "{taps}")
+    tab.set_frame_rate(10)
+    if taps { tab.press("t") }
+    runs.push(figures_of_run(tab, seed, taps))
+    tab.close()
+  }
+
+  expect runs[0] == runs[1] and runs[0].last() == last_figure
 }

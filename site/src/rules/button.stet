@@ -6,8 +6,8 @@ pub type Holder = key(Text) | pointer(Int)
 
 // The eyes are shut for as long as the button is held, or in Tap mode from one press to the next.
 pub table Gesture | verb: Str {
-  hold | "Hold"
-  tap | "Tap"
+  hold            | "Hold"
+  tap             | "Tap"
 }
 
 pub type Button {
