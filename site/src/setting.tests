@@ -42,13 +42,14 @@ test "a switch, here or in another tab, opens the eyes, and what's down does not
   (tab, other) = (open_tab("/"), open_tab("/"))
   tab.set_frame_rate(10)
   other.set_frame_rate(10)
-  switcher = each("key", "button", "other tab")
+  switcher = each("key", "mouse", "finger", "other tab")
   for turns_on in [true, false] {
     tab.key_down("space")
     expect tab.has_text(role(:status), "Eyes shut.")
     match switcher {
       "key" => tab.press("t")
-      "button" => tab.click("Tap mode")
+      "mouse" => tab.click("Tap mode")
+      "finger" => tab.tap("Tap mode")
       else => other.press("t")
     }
 
@@ -72,6 +73,25 @@ test "Enter that's still down from the red button doesn't switch Tap mode back" 
   tab.key_up("enter")
   expect is_on(tab) and tab.has_text(role(:status), "Eyes open.")
   tab.press_in("Tap mode", "enter")
+  expect not is_on(tab)
+}
+
+test "a second finger can switch Tap mode while the first is on the red button" {
+  set_time_limit(120s)
+  tab = open_on("/", 390, 800, true)
+  for turns_on in [true, false] {
+    tab.finger_down(css(".blindfold"), 20.0, 20.0, finger: 1)
+    expect tab.has_text(role(:status), "Eyes shut.")
+    tab.finger_down("Tap mode", 20.0, 20.0, finger: 2)
+    for finger in [2, 1] {
+      tab.finger_up(finger: finger)
+      expect is_on(tab) == turns_on and tab.has_text(role(:status), "Eyes open.")
+    }
+  }
+
+  tab.press_in("Tap mode", "enter")
+  expect is_on(tab)
+  tab.tap("Tap mode")
   expect not is_on(tab)
 }
 

@@ -39,6 +39,8 @@ pub fn Button.shuts_eyes(self) -> Bool {
   @is_latched or @presses.any((_, shuts) => shuts)
 }
 
+pub fn Button.is_down(self) -> Bool { not @presses.is_empty() }
+
 // A press that ends a pause leaves the eyes open, except on a rug, where the robot would freeze.
 pub fn Button.press(edit self, holder: Holder, run: Run, phase: Phase) {
   spec ground = run.floor.at(run.robot.at.square())
