@@ -14,7 +14,7 @@ There are two ways to play every apartment, **Quick sweep** and **Deep clean**. 
 - Rugs have tassels, and stairs don't. A fall ends the run, with no stars and no record.
 - Sweeping 45%, 60% and 75% earns a star each. At the end, the board shows the trail and each room's share. A doorway counts toward the room above it or on its left, as a wide screen shows them.
 - In play, the figures, the whole board and the red button are in view together. A short upright phone has its figures beside the board, and a very small one on its side leaves out the title.
-- The verdict gives the percent swept, and is in view together with the whole board. On an upright phone, the title, the switch and the toolbar move to the foot of the page to make room, until the next run. A narrow window with a mouse does that only if it's short.
+- The verdict gives the percent swept, and is in view together with the whole board. On an upright phone, the title, the switch, Tap mode and the toolbar move to the foot of the page to make room, until the next run. A narrow window with a mouse does that only if it's short.
 - There are 99 apartments, and a link such as `?apartment=12` always gives the same one. The browser keeps your best in each.
 - The floor plans of apartments 1 to 99 never change, since links and saved bests depend on them.
 - Floor that furniture seals off is left out of the target. Floor that only a stairwell cuts off stays out of it too. What's left out is hatched, whether it's bare or a rug.
@@ -27,7 +27,7 @@ There are two ways to play every apartment, **Quick sweep** and **Deep clean**. 
 
 ### Deep clean
 
-- The switch above the board chooses the way to play, and so do Q and D. Switching starts the apartment afresh, and choosing the way that's already on does nothing.
+- The switch above the board chooses the way to play, and so do Q and D. Its labels take two lines where the header is tight. Switching starts the apartment afresh, and choosing the way that's already on does nothing.
 - `?apartment=12&mode=deep` links to a deep clean. Any other mode, or none, is a quick sweep. A link with no apartment opens the first with no star in that way.
 - **The dash.** From the 151st tick with its eyes shut, the robot takes two steps a tick, along the same path and for no extra battery. A step that ends the run is its last. There's no dash in a run's first 300 ticks, though they count toward the 150.
 - Opening the eyes, however briefly, ends a dash, and so does any pause. The 1.5 seconds then start afresh.
@@ -61,7 +61,8 @@ These are proved, for any floor plan and any presses.
 
 - **A square counts once.** The cleaned squares are a set within the target. Each step cleans exactly the floor and rugs among the nine squares under the robot, unless it has fallen, and going over clean floor doesn't raise the count.
 - **The robot turns at a dark edge only while its sensor is uncovered.** Covered, it turns only at walls and furniture, and moves just as it would with no rugs there. Uncovered, it never rolls onto anything dark, so it never falls. It never rolls into a wall or furniture.
-- **The press that ends a pause on bare floor never makes the robot fall.** It doesn't shut the eyes, however long it's held, though another press still can. A press shuts them if it's made on a rug or ends no pause, and no press or release changes what another press does. Telling the rules that the run was paused is only tested.
+- **The press that ends a pause on bare floor never makes the robot fall.** It doesn't shut the eyes, however long it's held, though another press still can. With Tap mode off, a press shuts them if it's made on a rug or ends no pause, and no press or release changes what another press does. Telling the rules that the run was paused is only tested.
+- **In Tap mode, each press in play shuts open eyes or opens shut ones,** whatever else is down, and letting go changes nothing. The press that starts a run leaves them open, and one that ends a pause leaves them shut just if it's on a rug. Switching the setting opens them. Telling the rules of a start or a switch, and leaving out a key's repeats, are only tested.
 - **Sealed floor is left out of the target.** The target is exactly the floor and rugs that the brushes touch from the dock, and from places where the robot fits that are joined to the dock by more such places, with no stairs on the way. Unless it falls, the robot is on one of those places all through a run. So a gap that's too narrow seals floor off, and so can a stairwell.
 - **Each tick is one step, or two in a dash.** In a step, the robot rolls, turns on the spot, or is frozen on a rug. A roll goes the way that it's heading, by 0.065 of a square to within 0.001, and only tipping into the stairs cuts it short. An edge at its side sends it back across, and any other sends it back up or down. The trail is the dock and the place of each turn.
 - **A dash comes just when it should:** in a deep clean, from the 151st shut tick in a row, and never in the first 300 ticks. Its second step is left out only if the first fell or swept the last square. Telling the rules of a pause, or of a release between two ticks, is only tested.
@@ -87,8 +88,10 @@ These are only tested:
 - The ring, the streaks and the seconds gained show when they should. The dock's tag is by the dock in every apartment.
 - The page keeps time at 60, 144 and 165 frames a second, across long gaps, and when its tab is hidden.
 - The closing picture has each room's name and share in that room. No tag covers another's letters, in any apartment, on nine sizes of board. That holds after a fall down each stairwell too, when every tag is over a square from the robot's middle, and has its own middle in its room.
-- The robot is covered just while a press that shuts its eyes is held, through random presses, pauses, restarts and looks at the list. Each way to press is tried after each kind of pause.
-- In both ways to play, the switch, the figures, the whole board and the red button are in view during a run, best or no best. After a fall or a flat battery, the whole board, the percent, the stars, the headline and both buttons are. That's with no scrolling, at 375×553, 360×640, 390×800, 667×375, 844×390 and 1280×600, with and without a touch screen. No test plays a spotless run on the page, so that verdict was only looked at.
+- The robot is covered just while a press that shuts its eyes is held, or in Tap mode from one press to the next, through random presses, pauses, restarts and looks at the list. Each way to press is tried after each kind of pause, with Tap mode on and off.
+- A run that's held and one that's tapped on the same ticks show the same figures and the same score. The rules of a run are never told which it is.
+- Tap mode's words, and switching it by key, mouse, finger, a second finger and another tab. It's remembered, and leaves the link and the bests alone.
+- In both ways to play, the switch, the Tap mode button, the figures, the whole board and the red button are in view during a run, best or no best. After a fall or a flat battery, the whole board, the percent, the stars, the headline and both buttons are. That's with no scrolling, at 375×553, 360×640, 390×800, 667×375, 844×390 and 1280×600, with and without a touch screen. No test plays a spotless run on the page, so that verdict was only looked at.
 - The board comes back after the browser's GPU restarts, and is scrolled into view for each new run.
 - A bump and a fall sound when they happen or not at all, and never while muted. A docking has notes of its own.
 - Saving, including from several tabs. Neither way to play changes the other's bests, and old bests are Quick sweep's.
