@@ -57,25 +57,29 @@ Two rules always hold. With the eyes shut on the same ticks, a run plays and sco
 
 ## The rules that it keeps
 
-These are proved, for any floor plan and any presses.
+The rules in this list are proved, for any floor plan and any presses. A *tick* is 0.01 s of play, a *step* is one move of the robot, and the *target* is the floor that counts toward the percent.
+
+How the page uses the rules is only tested. That includes telling them of each press, release, start, pause and switch, leaving out a key's repeats, and passing on whether the eyes are shut, the time, the apartment and the way to play. Making an apartment, drawing and saving are only tested too.
 
 - **A square counts once.** The cleaned squares are a set within the target. Each step cleans exactly the floor and rugs among the nine squares under the robot, unless it has fallen, and going over clean floor doesn't raise the count.
 - **The robot turns at a dark edge only while its sensor is uncovered.** Covered, it turns only at walls and furniture, and moves just as it would with no rugs there. Uncovered, it never rolls onto anything dark, so it never falls. It never rolls into a wall or furniture.
-- **The press that ends a pause on bare floor never makes the robot fall.** It doesn't shut the eyes, however long it's held, though another press still can. With Tap mode off, a press shuts them if it's made on a rug or ends no pause, and no press or release changes what another press does. Telling the rules that the run was paused is only tested.
-- **In Tap mode, each press in play shuts open eyes or opens shut ones,** whatever else is down, and letting go changes nothing. The press that starts a run leaves them open, and one that ends a pause leaves them shut just if it's on a rug. Switching the setting opens them. Telling the rules of a start or a switch, and leaving out a key's repeats, are only tested.
-- **Sealed floor is left out of the target.** The target is exactly the floor and rugs that the brushes touch from the dock, and from places where the robot fits that are joined to the dock by more such places, with no stairs on the way. Unless it falls, the robot is on one of those places all through a run. So a gap that's too narrow seals floor off, and so can a stairwell.
+- **The press that ends a pause on bare floor never makes the robot fall.** It doesn't shut the eyes, however long it's held, though another press still can. Going on by P or the Pause button has no such promise, since the eyes may still be shut.
+- **With Tap mode off, any other press shuts the eyes** until it's let go. No press or release changes what another press does.
+- **In Tap mode, each press in play shuts open eyes or opens shut ones,** whatever else is down, and letting go changes nothing. The press that starts a run leaves them open. One that ends a pause leaves them shut on a rug, and open on bare floor. Switching the setting opens them.
+- **Sealed floor is left out of the target.** A place is in reach if a path leads there from the dock that's wide enough for the robot and crosses no stairs. The target is exactly the floor and rugs that the brushes touch from those places, and the robot leaves them only by falling. So a narrow gap seals floor off, and so can a stairwell. That its bounces can really take it to every square of the target is only tested.
 - **Each tick is one step, or two in a dash.** In a step, the robot rolls, turns on the spot, or is frozen on a rug. A roll goes the way that it's heading, by 0.065 of a square to within 0.001, and only tipping into the stairs cuts it short. An edge at its side sends it back across, and any other sends it back up or down. The trail is the dock and the place of each turn.
-- **A dash comes just when it should:** in a deep clean, from the 151st shut tick in a row, and never in the first 300 ticks. Its second step is left out only if the first fell or swept the last square. Telling the rules of a pause, or of a release between two ticks, is only tested.
+- **A dash comes just when it should:** in a deep clean, from the 151st shut tick in a row, and never in the first 300 ticks. Its second step is left out only if the first fell or swept the last square. That a pause ends a dash, as does opening the eyes between two ticks, is only tested.
 - **The robot docks** exactly when a step of a deep clean takes its middle onto the dock's nine squares from outside them, without falling. All that's swept by then is kept, and nothing else changes what's kept. So what's kept was swept, and never drops.
 - **A square pays once at most.** Each tick uses 0.01 s of battery, even in a dash, and each newly kept square adds 0.05 s, up to 75 s. Nothing else changes the battery. So no run lasts longer than 75 s plus 0.05 s for each square of the target.
 - **A quick sweep never dashes or docks.**
 - **The shares are right,** for the whole floor and for each room. A share counts the target's squares there, and those of them that are clean. Its percent is rounded down, and is 100 exactly when no dust is left there.
 - **A run ends** exactly when the robot falls, no dust is left or the battery is flat, and then no tick changes anything. The battery is flat only if it's empty at the end of a tick, after any docking.
-- **Only a finished run has a score.** If it didn't fall, that's its percent. After a fall it's the percent at the last docking, and there's none if it never docked. Stars come at 45%, 60% and 75%, or in a deep clean at 60%, 75% and 90%. The page notes nothing but a score as a best, and noting one never lowers a best. That it's noted under the right way to play is only tested.
+- **Only a finished run has a score.** If it didn't fall, that's its percent. After a fall it's the percent at the last docking, and there's none if it never docked. Stars come at 45%, 60% and 75%, or in a deep clean at 60%, 75% and 90%.
+- **Only a score is recorded as a best,** and recording one never lowers any best. That every score does get recorded, under the right apartment and way to play, is only tested.
 - **No time is lost or gained between frames,** from 10 frames a second up. Each 10 ms is a tick, and what's left of a frame is carried over, to within a trillionth of a tick. A longer gap counts as a tenth of a second, so a slower screen slows the game.
 - **No tag is placed over the board's edge,** unless it's larger than the board, **or over a fallen robot,** unless a tag fits neither above it nor below. Measuring the board and the words, and working out the space round the robot, are only tested.
 
-The proofs stop at site/src/rules, apart from a room's percent, a tag's place and what's noted as a best. That last one relies on Stet's experimental model of a page. They don't cover making an apartment, which presses, frame time, way to play or apartment number the page passes to the rules, or what it draws. They say nothing about a call that panics, as one would for coordinates so large that they overflow.
+The proof that only a score is recorded relies on Stet's experimental model of a page. No proof says anything about a call that panics, as one would for coordinates so large that they overflow.
 
 These are only tested:
 
