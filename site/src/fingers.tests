@@ -1,0 +1,57 @@
+// Using the page's buttons while another finger is down.
+import test_tabs { BrowserTab, css, role, wait }
+import ./helpers { open_on, squares_swept }
+
+with test_tabs
+
+fn tap_with_second_finger(tab: BrowserTab, target: Str) {
+  tab.finger_down(target, 15.0, 15.0, finger: 2)
+  tab.finger_up(finger: 2)
+}
+
+fn is_on(tab: BrowserTab, label: Str) -> Bool { tab.attribute(label, "aria-pressed") == "true" }
+
+test "a second finger pauses and goes on, while the first keeps the eyes shut" {
+  set_time_limit(120s)
+  tab = open_on("/?apartment=20", 390, 800, true)
+  tab.finger_down(css(".blindfold"), 20.0, 20.0)
+  wait(2.4s)
+  tap_with_second_finger(tab, "Pause")
+  wait(5s)
+  expect tab.has_text(role(:status), "Paused.") and squares_swept(tab) == 64
+  tap_with_second_finger(tab, "Pause")
+  expect tab.has_text(role(:status), "Eyes shut.")
+  wait(800ms)
+  tab.finger_up()
+  wait(1.8s)
+  expect tab.has_text(role(:status), "Eyes open.") and squares_swept(tab) == 105
+}
+
+test "each button above the board answers a second finger, and a new run waits for a new press" {
+  set_time_limit(180s)
+  tab = open_on("/?apartment=20", 390, 800, true)
+  resting_place = css(each(".blindfold", "canvas", "h1"))
+  for way_to_start_afresh in ["Start over", "Deep clean"] {
+    tab.press("space")
+    tab.finger_down(resting_place, 10.0, 10.0)
+    wait(500ms)
+    for label in ["Mute", "Tap mode"] {
+      for turns_on in [true, false] {
+        tap_with_second_finger(tab, label)
+        expect is_on(tab, label) == turns_on
+      }
+    }
+
+    tap_with_second_finger(tab, "Apartment 20")
+    expect tab.is_visible("Pick an apartment")
+    tap_with_second_finger(tab, "Close")
+    expect tab.has_text(role(:status), "Paused.") and squares_swept(tab) != 0
+    tap_with_second_finger(tab, way_to_start_afresh)
+    tab.finger_move(resting_place, 12.0, 12.0)
+    wait(500ms)
+    expect tab.has_text(role(:status), "to start") and squares_swept(tab) == 0
+    tab.finger_up()
+  }
+
+  expect is_on(tab, "Deep clean")
+}
