@@ -11,6 +11,21 @@ import tempfile
 import threading
 import time
 
+# After this, the page gets a frame only when playFrames gives it one.
+TAKE_OVER_FRAMES = """
+    waiting = []
+    let now = performance.now()
+    playFrames = async (count, rate) => {
+        for (let frame = 0; frame < count; frame++) {
+            now += 1000 / rate
+            for (const draw of waiting.splice(0)) draw(now)
+            await new Promise(resolve => setTimeout(resolve))
+        }
+    }
+    requestAnimationFrame = draw => waiting.push(draw)
+    undefined
+"""
+
 
 def skip(reason):
     with open(os.environ["SKIP_FILE"], "w") as file:
@@ -28,6 +43,7 @@ def wait_until(what, condition, seconds=60):
 class Tab:
     def __init__(self, browser, site):
         self.browser, self.site, self.calls, self.session = browser, site, 0, {}
+        self.fingers = {}
         target = self.call("Target.createTarget", url="about:blank")
         self.session = self.call("Target.attachToTarget", **target, flatten=True)
 
@@ -56,14 +72,43 @@ class Tab:
     def wait_for(self, javascript):
         wait_until(javascript, lambda: self.evaluate(f"Boolean({javascript})"))
 
+    def add_touch_screen(self):
+        self.call("Emulation.setTouchEmulationEnabled", enabled=True, maxTouchPoints=5)
+
     def visit(self, address, width, height):
         self.call("Emulation.setDeviceMetricsOverride",
                   width=width, height=height, deviceScaleFactor=1, mobile=False)
         self.call("Page.navigate", url=self.site + address)
         self.wait_for("document.querySelector('canvas[width]')")
 
+    def take_over_frames(self):
+        self.evaluate(TAKE_OVER_FRAMES)
+        self.wait_for("waiting.length")
+
     def key_down(self, key):
         self.call("Input.dispatchKeyEvent", type="keyDown", key=key, text=key)
+
+    def press(self, key):
+        self.key_down(key)
+        self.call("Input.dispatchKeyEvent", type="keyUp", key=key)
+
+    def middle_of(self, selector, index=0):
+        """Scrolls to the element if it has to."""
+        return self.evaluate(f"""{{
+            const element = document.querySelectorAll({selector!r})[{index}]
+            element.scrollIntoView({{block: 'nearest'}})
+            const {{x, y, width, height}} = element.getBoundingClientRect();
+            ({{x: x + width / 2, y: y + height / 2}})
+        }}""")
+
+    def put_finger(self, finger, point):
+        """Lands the finger, or slides it if it's down."""
+        kind = "touchMove" if finger in self.fingers else "touchStart"
+        self.fingers[finger] = {"id": finger, **point}
+        self.call("Input.dispatchTouchEvent", type=kind, touchPoints=list(self.fingers.values()))
+
+    def lift_finger(self, finger):
+        self.call("Input.dispatchTouchEvent", type="touchEnd", touchPoints=[self.fingers.pop(finger)])
 
 
 class QuietFiles(http.server.SimpleHTTPRequestHandler):

@@ -2,33 +2,19 @@
 """Plays with frames that come at fractions of a millisecond, and reads what the canvas is given."""
 from chromium import open_tab
 
-TAKE_OVER = """
-    waiting = []
+NOTE_WORDS = """
     words = []
     const {fillText} = CanvasRenderingContext2D.prototype
     CanvasRenderingContext2D.prototype.fillText = function (...given) {
         words.push(given[0])
         fillText.apply(this, given)
     }
-
-    let now = performance.now()
-    playFrames = async (count, rate) => {
-        for (let frame = 0; frame < count; frame++) {
-            words = []
-            now += 1000 / rate
-            for (const draw of waiting.splice(0)) draw(now)
-            await new Promise(resolve => setTimeout(resolve))
-        }
-    }
-    requestAnimationFrame = draw => waiting.push(draw)
-    undefined
 """
 BATTERY = "parseFloat(document.querySelector('.battery .bar span').style.width)"
 
 with open_tab() as tab:
     tab.visit("/?apartment=5", 844, 390)
-    tab.evaluate(TAKE_OVER)
-    tab.wait_for("waiting.length")
+    tab.take_over_frames()
     tab.key_down(" ")
 
     # These 400 gaps come to 242.4 ticks, and would come to 240 if each were rounded.
@@ -36,7 +22,9 @@ with open_tab() as tab:
     ticks = 7500 - round(75 * tab.evaluate(BATTERY))
     assert ticks == 242, ticks
 
-    tab.evaluate("playFrames(70, 10)")
+    tab.evaluate("playFrames(69, 10)")
+    tab.evaluate(NOTE_WORDS)
+    tab.evaluate("playFrames(1, 10)")
     words = tab.evaluate("words")
     shares = ["Living room 17%", "Bedroom 28%", "Kitchen 19%", "Study 0%", "Bathroom 0%"]
     assert words == shares, words
