@@ -1,6 +1,7 @@
 // Eyes Shut, Little Vacuum: a game that's played with one button.
 import ./board { Board }
 import ./controls { BlindfoldButton, HoldArea }
+import ./fingers
 import ./game
 import ./guide { Guide, Hint }
 import ./picture/labels { CanvasTags, Tags }
@@ -22,6 +23,7 @@ view Page() {
     class="game light"
     class.deep={game.mode == :deep}
     class.ready={game.phase == :ready}
+    on.mount={fingers.listen()}
     on.keydown={if event.key == " " { controls.hold_key(event) } else { toolbar.press_key(event) }}
     on.keyup={controls.release_key(event)}
   >

@@ -1,5 +1,6 @@
 // The one button, which is also the space bar and the board itself.
 import icons { Icon }
+import ./fingers
 import ./game
 
 pub view BlindfoldButton() {
@@ -28,10 +29,21 @@ pub view HoldArea(children: view()) {
     on.pointermove={}
     on.pointerup={_ = game.release(:pointer(event.id))}
     on.pointercancel={_ = game.release(:pointer(event.id))}
+    on.touchstart={if fingers.lack_pointer_events { land(event.handle) }}
+    on.touchend={lift(event.handle)}
+    on.touchcancel={lift(event.handle)}
     on.contextmenu.prevent={}
   >
     children()
   </div>
+}
+
+fn land(touches: EventHandle) {
+  for finger in fingers.changed_in(touches) { game.press(:touch(finger)) }
+}
+
+fn lift(touches: EventHandle) {
+  for finger in fingers.changed_in(touches) { _ = game.release(:touch(finger)) }
 }
 
 // Once a run is over, a fresh press is left to whichever button has the focus.

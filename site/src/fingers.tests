@@ -11,6 +11,14 @@ fn tap_with_second_finger(tab: BrowserTab, target: Str) {
 
 fn is_on(tab: BrowserTab, label: Str) -> Bool { tab.attribute(label, "aria-pressed") == "true" }
 
+// An upright phone leaves that figure out.
+fn squares_swept_on_turning(tab: BrowserTab) -> Int? {
+  tab.resize(800, 390)
+  squares = squares_swept(tab)
+  tab.resize(390, 800)
+  squares
+}
+
 test "a second finger pauses and goes on, while the first keeps the eyes shut" {
   set_time_limit(120s)
   tab = open_on("/?apartment=20", 390, 800, true)
@@ -18,13 +26,13 @@ test "a second finger pauses and goes on, while the first keeps the eyes shut" {
   wait(2.4s)
   tap_with_second_finger(tab, "Pause")
   wait(5s)
-  expect tab.has_text(role(:status), "Paused.") and squares_swept(tab) == 64
+  expect tab.has_text(role(:status), "Paused.") and squares_swept_on_turning(tab) == 64
   tap_with_second_finger(tab, "Pause")
   expect tab.has_text(role(:status), "Eyes shut.")
   wait(800ms)
   tab.finger_up()
   wait(1.8s)
-  expect tab.has_text(role(:status), "Eyes open.") and squares_swept(tab) == 105
+  expect tab.has_text(role(:status), "Eyes open.") and squares_swept_on_turning(tab) == 105
 }
 
 test "each button above the board answers a second finger, and a new run waits for a new press" {
@@ -45,13 +53,56 @@ test "each button above the board answers a second finger, and a new run waits f
     tap_with_second_finger(tab, "Apartment 20")
     expect tab.is_visible("Pick an apartment")
     tap_with_second_finger(tab, "Close")
-    expect tab.has_text(role(:status), "Paused.") and squares_swept(tab) != 0
+    expect tab.has_text(role(:status), "Paused.") and squares_swept_on_turning(tab) != 0
     tap_with_second_finger(tab, way_to_start_afresh)
     tab.finger_move(resting_place, 12.0, 12.0)
     wait(500ms)
-    expect tab.has_text(role(:status), "to start") and squares_swept(tab) == 0
+    expect tab.has_text(role(:status), "to start") and squares_swept_on_turning(tab) == 0
     tab.finger_up()
   }
 
   expect is_on(tab, "Deep clean")
+}
+
+test "a second finger that slides, or taps a button that isn't ready, clicks nothing" {
+  set_time_limit(120s)
+  tab = open_on("/?apartment=20", 390, 800, true)
+  tab.finger_down(css(".blindfold"), 20.0, 20.0)
+  tab.finger_down("Start over", 15.0, 15.0, finger: 2)
+  tab.finger_move("Start over", 15.0, 80.0, finger: 2)
+  tab.finger_up(finger: 2)
+  wait(3.6s)
+  (row, button) = (tab.bounding_box(css(".verdict .row")), tab.bounding_box("Try again"))
+  for is_ready in [false, true] {
+    expect tab.is_enabled("Try again") == is_ready
+    tab.finger_down(css(".verdict .row"), button.x - row.x + 15.0, 15.0, finger: 2)
+    tab.finger_up(finger: 2)
+    wait(1s)
+    expect tab.is_visible("Those were the stairs") != is_ready
+  }
+}
+
+test "two fingers that scroll or pinch the list pick nothing" {
+  set_time_limit(120s)
+  tab = open_on("/?apartment=20", 390, 800, true)
+  tab.tap("Apartment 20")
+  tab.finger_down("Number 21, 0 stars", 15.0, 15.0, finger: 1)
+  tab.finger_down("Number 33, 0 stars", 15.0, 15.0, finger: 2)
+  tab.finger_move("Number 33, 0 stars", 15.0, 150.0, finger: 2)
+  for finger in each([1, 2], [2, 1]) { tab.finger_up(finger: finger) }
+  expect tab.is_visible("Pick an apartment") and tab.address() == "/?apartment=20"
+}
+
+test "the red button can be held and let go while a finger that has swiped is still down" {
+  set_time_limit(120s)
+  tab = open_on("/?apartment=20", 390, 800, true)
+  tab.finger_down(css(".gauges"), 30.0, 30.0)
+  tab.finger_move(css(".gauges"), 30.0, -10.0)
+  expect tab.bounding_box(css("main")).y < 0.0
+  for target in [css(".blindfold"), css("canvas")] {
+    tab.finger_down(target, 9.0, 9.0, finger: 2)
+    expect tab.has_text(role(:status), "Eyes shut.")
+    tab.finger_up(finger: 2)
+    expect tab.has_text(role(:status), "Eyes open.")
+  }
 }

@@ -38,7 +38,6 @@ pub live is_covered = match @phase {
   :ready | :over => false
 }
 
-pub live is_button_down = @button.is_down()
 pub live next_tap_opens = @button.is_latched and not @button.would_tap_shut(@run, @phase)
 pub live is_dashing = @run.dashes(@is_covered)
 pub live is_frozen = @phase == :rolling and not @is_covered and @run.is_on_rug()

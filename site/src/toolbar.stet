@@ -50,19 +50,6 @@ pub view Modes() {
 }
 
 pub view TapMode() {
-  // A browser makes no click for a finger while another is down, so that one counts as it lands.
-  var counted_on_landing = false
-
-  fn land(event: PointerEvent) {
-    @counted_on_landing = event.touch and game.is_button_down
-    if @counted_on_landing { game.toggle_tap_mode() }
-  }
-
-  fn click(event: PointerEvent) {
-    is_from_key = event.click_count == 0
-    if is_from_key or not @counted_on_landing { game.toggle_tap_mode() }
-  }
-
   // Enter may still be down from play, and each of its repeats would be a click.
   <button
     class="tap-mode"
@@ -71,8 +58,7 @@ pub view TapMode() {
     aria-pressed={game.gesture == :tap}
     data-tip="Tap to shut its eyes, and again to open them"
     data-tip-keys="T"
-    on.pointerdown={land(event)}
-    on.click={click(event)}
+    on.click={game.toggle_tap_mode()}
     on.keydown.enter={if event.repeat { event.prevent_default() }}
   >
     "Tap mode"

@@ -2,7 +2,7 @@
 import ./run { Phase, Run }
 
 // Several things can hold the button down at once.
-pub type Holder = key(Text) | pointer(Int)
+pub type Holder = key(Text) | pointer(Int) | touch(Int)
 
 // The eyes are shut for as long as the button is held, or in Tap mode from one press to the next.
 pub table Gesture | verb: Str {
@@ -38,8 +38,6 @@ pub fn Button.shuts_eyes(self) -> Bool {
 
   @is_latched or @presses.any((_, shuts) => shuts)
 }
-
-pub fn Button.is_down(self) -> Bool { not @presses.is_empty() }
 
 // A press that ends a pause leaves the eyes open, except on a rug, where the robot would freeze.
 pub fn Button.press(edit self, holder: Holder, run: Run, phase: Phase) {

@@ -1,0 +1,58 @@
+// What a browser leaves out when several fingers are down, made good for the whole page.
+import browser
+import ./rules/taps { Taps }
+
+var taps = Taps()
+
+// Once a finger has scrolled the page, Chromium sends no pointer events for any, until all lift.
+pub var lack_pointer_events = false
+
+pub fn listen() {
+  document.on_pointerdown(event => {
+    if event.pointer_type != "mouse" { @lack_pointer_events = false }
+  })
+
+  document.on_pointercancel(_ => {
+    @lack_pointer_events = true
+    @taps.cancel()
+  })
+
+  document.on_touchstart(event => land(event))
+  document.on_touchend(event => lift(event))
+}
+
+// The fingers that a touch event says have landed or lifted.
+pub fn changed_in(handle: EventHandle) -> List<Int> {
+  event = browser.event_of(handle)?.as<TouchEvent>() else return []
+  event.changed_touches.map(touch => touch.identifier)
+}
+
+fn land(event: TouchEvent) {
+  for touch in event.changed_touches {
+    @taps.land(touch.identifier, touch.client_x, touch.client_y, event.touches.size)
+  }
+}
+
+fn lift(event: TouchEvent) {
+  for touch in event.changed_touches {
+    if not @taps.lift(touch.identifier, touch.client_x, touch.client_y) { continue }
+
+    // In case some browser would make a click after all.
+    if event.cancelable { event.prevent_default() }
+    click(touch)
+  }
+}
+
+action click(touch: Touch) {
+  overlap if running
+
+  if touch.target.as<Element>()?.closest(":disabled") is not none { return }
+  event = MouseEvent(
+    "click",
+    bubbles: true,
+    cancelable: true,
+    client_x: touch.client_x,
+    client_y: touch.client_y,
+  )
+  _ = await touch.target.dispatch_event(event)
+}
