@@ -1,8 +1,9 @@
-import test_tabs { css, open_tab, role, wait }
+import test_tabs { BrowserTab, css, open_tab, role, wait }
+import ./helpers { squares_swept }
 
 with test_tabs
 
-test "picking an apartment starts it afresh, and gives it an address" {
+test "picking another apartment starts it afresh, and gives it an address" {
   tab = open_tab("/")
   tab.set_frame_rate(10)
   tab.press("space")
@@ -51,4 +52,56 @@ test "opening the list with Space held doesn't pick an apartment, but a fresh pr
   expect tab.texts(css(".battery b")) == ["73 s"] and tab.is_visible("Pick an apartment")
   tab.press_in("Number 8, 0 stars", "space")
   expect tab.is_visible("Apartment 8")
+}
+
+// Tap mode, with the eyes shut from 6 s on.
+fn open_the_list_late_in_a_deep_clean() -> BrowserTab {
+  tab = open_tab("/?apartment=1&mode=deep")
+  tab.set_frame_rate(10)
+  tab.press("t")
+  for time in [6s, 64s] {
+    tab.press("space")
+    wait(time)
+  }
+
+  tab.click("Apartment 1")
+  tab
+}
+
+test "Space in the list only closes it, and the run goes on to its best" {
+  set_time_limit(240s)
+  tab = open_the_list_late_in_a_deep_clean()
+  tab.press("space")
+  expect not tab.is_visible("Pick an apartment") and tab.has_text(role(:status), "Paused.")
+  expect squares_swept(tab) == 942 and tab.texts(css(".bin b"))[0] == "82%"
+  tab.press("space")
+  expect tab.has_text(role(:status), "Eyes open.")
+  wait(53.1s)
+  tab.set_frame_rate(100)
+  wait(50ms)
+  expect not tab.is_visible("The battery is flat")
+  wait(10ms)
+  expect tab.texts(css(".verdict :is(.stars, h2)")) == ["★★☆", "The battery is flat"]
+  expect tab.is_visible("Best 85%")
+}
+
+test "picking another apartment gives the run up, with no best" {
+  set_time_limit(180s)
+  tab = open_the_list_late_in_a_deep_clean()
+  tab.click("Number 2, 0 stars")
+  expect tab.is_visible("Apartment 2") and tab.has_text(role(:status), "to start")
+  expect squares_swept(tab) == 0 and tab.stored(:local, "deep_records") is none
+}
+
+test "once a run is over, picking its own apartment starts it afresh" {
+  set_time_limit(120s)
+  tab = open_tab("/?apartment=20")
+  tab.set_frame_rate(10)
+  tab.key_down("space")
+  wait(3.6s)
+  tab.key_up("space")
+  expect tab.is_visible("Those were the stairs")
+  tab.click("Apartment 20")
+  tab.click("Number 20, 0 stars")
+  expect tab.has_text(role(:status), "to start") and squares_swept(tab) == 0
 }
