@@ -1,5 +1,5 @@
 import test_tabs { BrowserTab, css, open_tab, role, wait }
-import ./helpers { squares_swept }
+import ./helpers { squares_swept, ticks_left }
 
 with test_tabs
 
@@ -104,4 +104,62 @@ test "once a run is over, picking its own apartment starts it afresh" {
   tab.click("Apartment 20")
   tab.click("Number 20, 0 stars")
   expect tab.has_text(role(:status), "to start") and squares_swept(tab) == 0
+}
+
+type Hand = mouse | finger | second_finger | enter | held_enter | space | held_space
+
+fn use(tab: BrowserTab, hand: Hand, target: Str) {
+  match hand {
+    :mouse => tab.click(target)
+    :finger => tab.tap(target)
+    :second_finger => {
+      tab.finger_down(css("main:not(:has(dialog)) h1, dialog h2"), 5.0, 5.0, finger: 1)
+      tab.finger_down(target, 15.0, 15.0, finger: 2)
+      for finger in [2, 1] { tab.finger_up(finger: finger) }
+    }
+    :enter => tab.press_in(target, "enter")
+    :space => tab.press_in(target, "space")
+    :held_enter | :held_space => {
+      key = if hand == :held_enter { "enter" } else { "space" }
+      tab.focus(target)
+      tab.key_down(key)
+      tab.key_repeat(key)
+      tab.key_up(key)
+    }
+  }
+}
+
+fn figures(tab: BrowserTab) -> List<Text> {
+  tab.texts(css(".gauges p"))
+    + ["{ticks_left(tab)}", tab.attribute(css(".blindfold"), "aria-pressed") else ""]
+}
+
+// Space can't open the list, since outside it that's the red button.
+test "however the list is opened and left, short of another apartment, the run stays paused" {
+  set_time_limit(300s)
+  (way_in, keys) = each(
+    (Hand.mouse, "d"),
+    (Hand.finger, "t"),
+    (Hand.second_finger, "dt"),
+    (Hand.enter, "dt"),
+    (Hand.held_enter, "q"),
+  )
+  tab = open_tab("/?apartment=20")
+  tab.set_frame_rate(10)
+  for key in keys.chars { tab.press("{key}") }
+  for _ in 0..2 { tab.press("space") }
+  wait(1s)
+  earlier = figures(tab)
+  for way_out in Hand.all {
+    for target in ["Number 20, 0 stars", "Close"] {
+      // The focus goes back to where it was, which may be the worst place for a key's repeat.
+      tab.focus("Start over")
+      use(tab, way_in, "Apartment 20")
+      expect tab.is_visible("Pick an apartment")
+      use(tab, way_out, target)
+      wait(100ms)
+      expect not tab.is_visible("Pick an apartment") and tab.has_text(role(:status), "Paused.")
+      expect figures(tab) == earlier
+    }
+  }
 }
