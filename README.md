@@ -19,7 +19,9 @@ There are two ways to play every apartment, **Quick sweep** and **Deep clean**. 
 - The floor plans of apartments 1 to 99 never change, since links and saved bests depend on them.
 - Floor that furniture seals off is left out of the target. Floor that only a stairwell cuts off stays out of it too. What's left out is hatched, whether it's bare or a rug.
 - Below 10 frames a second the game slows down. A run on such a slow screen still sets a best.
-- P pauses, R starts over and M mutes. Leaving the window or opening the list of apartments pauses too, and lets go of the button. Picking any apartment starts it afresh.
+- P pauses, R starts over and M mutes. Leaving the window or opening the list of apartments pauses too, and lets go of the button.
+- While a run is paused, picking its own apartment only closes the list. The run stays paused, and that pick isn't a press. Any other pick starts afresh. A run that's given up has no score.
+- Enter clicks a button once, however long it's held.
 - A press ends any pause. On bare floor, that press never shuts the eyes, however long it's held, but any later one does. On a rug, it shuts them at once. A press that was shutting them before P or the Pause button, and is still held, goes on shutting them.
 - A finger that's down never stops another control from working, and each tap counts once. With two fingers down, a tap counts as it lifts. It doesn't count if it slid over 15 px, if the browser began to scroll or zoom, or if another finger came and went while it rested.
 - Where tags would overlap on a small board, a room's is just its percent, and "Stairs!" is just "!". A room's is also just its percent where the board's edge would push its middle out of the room.
@@ -94,6 +96,7 @@ These are only tested:
 - The page keeps time at 60, 144 and 165 frames a second, across long gaps, and when its tab is hidden.
 - The closing picture has each room's name and share in that room. No tag covers another's letters, in any apartment, on nine sizes of board. That holds after a fall down each stairwell too, when every tag is over a square from the robot's middle, and has its own middle in its room.
 - The robot is covered just while a press that shuts its eyes is held, or in Tap mode from one press to the next, through random presses, pauses, restarts and looks at the list. Each way to press is tried after each kind of pause, with Tap mode on and off.
+- Opening the list and leaving it, by Close or by the run's own apartment, changes nothing of a paused run. That's tried by mouse, finger, second finger and keys, held or not.
 - A tap on the board, or on any button in play, in the list or on the verdict, does the same with another finger down as it does alone. The other finger is tried in six ways.
 - A run that's held and one that's tapped on the same ticks show the same figures and the same score. The rules of a run are never told which it is.
 - Tap mode's words, and switching it by key, mouse, finger, a second finger and another tab. It's remembered, and leaves the link and the bests alone.

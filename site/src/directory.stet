@@ -19,11 +19,11 @@ pub view Directory() {
     <Icon name={icons.chevron_down}/>
   </button>
   if @is_open {
-    // Space may still be down from play, and its repeats would press the door that has the focus.
+    // A key may still be down, and its repeats would press the door that has the focus.
     <dialog.Dialog
       class="directory"
       aria-label="Apartments"
-      on.keydown={if event.key == " " and event.repeat { event.prevent_default() }}
+      on.keydown={if event.key is " " | "Enter" and event.repeat { event.prevent_default() }}
       on.close={@is_open = false}
     >
       <header>
@@ -38,7 +38,7 @@ pub view Directory() {
           <Door
             number={number}
             on.choose={
-              game.visit(number)
+              game.pick(number)
               @is_open = false
             }
           />

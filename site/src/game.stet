@@ -56,7 +56,12 @@ fn linked_mode() -> Mode {
   if router.query("mode") == "deep" { :deep } else { :quick }
 }
 
-pub fn visit(number: Number) {
+// A paused run goes on waiting if its own apartment is picked.
+pub fn pick(number: Number) {
+  if @phase != :paused or number != @number { visit(number) }
+}
+
+fn visit(number: Number) {
   @number = number
   @apartment = Apartment(number)
   restart()

@@ -21,6 +21,8 @@ const commands: List<Command<Choice>> = [
 var listener = shortcuts.Listener()
 
 pub fn press_key(event: KeyEvent) {
+  // Enter may still be down from play or the list, and would click whatever now has the focus.
+  if event.repeat and event.key == "Enter" { event.prevent_default() }
   if event.repeat { return }
   match @listener.press(event, commands) else return {
     :pause => game.toggle_pause()
@@ -50,7 +52,6 @@ pub view Modes() {
 }
 
 pub view TapMode() {
-  // Enter may still be down from play, and each of its repeats would be a click.
   <button
     class="tap-mode"
     aria-label="Tap mode"
@@ -59,7 +60,6 @@ pub view TapMode() {
     data-tip="Tap to shut its eyes, and again to open them"
     data-tip-keys="T"
     on.click={game.toggle_tap_mode()}
-    on.keydown.enter={if event.repeat { event.prevent_default() }}
   >
     "Tap mode"
   </button>
