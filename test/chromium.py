@@ -11,6 +11,8 @@ import tempfile
 import threading
 import time
 
+MOUSE_BUTTONS = {"left": 1, "right": 2, "middle": 4}
+
 # After this, the page gets a frame only when playFrames gives it one.
 TAKE_OVER_FRAMES = """
     waiting = []
@@ -43,7 +45,7 @@ def wait_until(what, condition, seconds=60):
 class Tab:
     def __init__(self, browser, site):
         self.browser, self.site, self.calls, self.session = browser, site, 0, {}
-        self.fingers = {}
+        self.fingers, self.mouse_buttons, self.mouse_at = {}, set(), {"x": 0, "y": 0}
         target = self.call("Target.createTarget", url="about:blank")
         self.session = self.call("Target.attachToTarget", **target, flatten=True)
 
@@ -109,6 +111,22 @@ class Tab:
 
     def lift_finger(self, finger):
         self.call("Input.dispatchTouchEvent", type="touchEnd", touchPoints=[self.fingers.pop(finger)])
+
+    def move_mouse(self, point):
+        self.mouse_at = point
+        self.send_mouse("mouseMoved", button=min(self.mouse_buttons, default="none"))
+
+    def mouse_down(self, button):
+        self.mouse_buttons.add(button)
+        self.send_mouse("mousePressed", button=button, clickCount=1)
+
+    def mouse_up(self, button):
+        self.mouse_buttons.remove(button)
+        self.send_mouse("mouseReleased", button=button, clickCount=1)
+
+    def send_mouse(self, kind, **details):
+        buttons = sum(MOUSE_BUTTONS[button] for button in self.mouse_buttons)
+        self.call("Input.dispatchMouseEvent", type=kind, buttons=buttons, **self.mouse_at, **details)
 
 
 class QuietFiles(http.server.SimpleHTTPRequestHandler):
