@@ -1,7 +1,10 @@
 #!/usr/bin/env -S python3 -B
 """Plays with several mouse buttons down at once. Only the left one should count."""
-from chromium import open_tab
+import random
 
+from chromium import MOUSE_BUTTONS, open_tab
+
+ONE_BUTTON, MUTE = [".blindfold", "canvas"], "[aria-label=Mute]"
 FIGURES = """[
     document.querySelector('.verdict') ? 'fell' : 'going',
     7500 - Math.round(75 * parseFloat(document.querySelector('.battery .bar span').style.width)),
@@ -49,10 +52,45 @@ def check_tapping(tab):
     assert tab.evaluate(FIGURES) == ["fell", 192, 45], tab.evaluate(FIGURES)
 
 
+def is_pressed(tab, selector):
+    return tab.evaluate(f"document.querySelector({selector!r}).ariaPressed == 'true'")
+
+
+def check_random_steps(tab, seed, is_tap_mode):
+    """The eyes and Mute follow the left button, by a model that knows nothing of the others."""
+    rng, steps = random.Random(seed), []
+    place, is_shut, is_muted = "canvas", False, is_pressed(tab, MUTE)
+    start_over(tab, place)
+    click(tab)
+    for _ in range(60):
+        step = rng.choice([*MOUSE_BUTTONS, "left", *ONE_BUTTON, MUTE, "h1"])
+        steps.append(step)
+        if step not in MOUSE_BUTTONS:
+            place = step
+            tab.move_mouse(tab.middle_of(place))
+        elif step in tab.mouse_buttons:
+            tab.mouse_up(step)
+            if step == "left" and not is_tap_mode:
+                is_shut = False
+        elif step == "left" and place == MUTE:
+            click(tab)
+            is_muted = not is_muted
+        else:
+            tab.mouse_down(step)
+            if step == "left" and place in ONE_BUTTON:
+                is_shut = not is_shut
+        assert (is_pressed(tab, ".blindfold"), is_pressed(tab, MUTE)) == (is_shut, is_muted), steps
+
+
 with open_tab() as tab:
     tab.visit("/?apartment=20", 844, 390)
     tab.take_over_frames()
-    for target in [".blindfold", "canvas"]:
+    for is_tap_mode in [False, True]:
+        for seed in range(4):
+            check_random_steps(tab, seed, is_tap_mode)
+        tab.press("t")
+
+    for target in ONE_BUTTON:
         for other in ["right", "middle"]:
             check_holding(tab, target, other)
 

@@ -19,6 +19,9 @@ RESET = """(async () => {
         await click('.door:nth-child(20)')
     }
     scrollTo(0, 0)
+
+    // Or else the next key would bring up its tooltip, over another button.
+    document.activeElement.blur()
 })()"""
 SHOWN = """[
     document.querySelector('main').innerText,
@@ -62,6 +65,11 @@ def rests_after_a_swipe(tab):
     tab.wait_for("scrollY")
 
 
+def holds_the_mouse(tab):
+    tab.move_mouse(tab.middle_of("canvas"))
+    tab.mouse_down("left")
+
+
 def nothing(tab):
     pass
 
@@ -74,6 +82,7 @@ OTHER_HANDS = {
     "a finger on Mute": (rests_on("[aria-label=Mute]"), nothing),
     "a finger that has swiped": (rests_after_a_swipe, nothing),
     "a finger that lands in the middle of the tap": (nothing, rests_on(".gauges")),
+    "the left mouse button on the board": (holds_the_mouse, nothing),
 }
 
 
@@ -95,6 +104,8 @@ def outcome(tab, scene, controls, index, before=nothing, meanwhile=nothing):
     after_the_tap = shown(tab)
     for finger in list(tab.fingers):
         tab.lift_finger(finger)
+    for button in list(tab.mouse_buttons):
+        tab.mouse_up(button)
     return after_the_tap, shown(tab)
 
 
