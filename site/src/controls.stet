@@ -1,4 +1,5 @@
 // The one button, which is also the space bar and the board itself.
+import browser
 import icons { Icon }
 import ./fingers
 import ./game
@@ -21,29 +22,50 @@ pub view BlindfoldButton() {
   </HoldArea>
 }
 
-// Having an on.pointermove makes this hear a pointer that's let go somewhere else.
 pub view HoldArea(children: view()) {
-  <div
-    class="hold-area"
-    on.pointerdown={if event.button == 0 { game.press(:pointer(event.id)) }}
-    on.pointermove={}
-    on.pointerup={_ = game.release(:pointer(event.id))}
-    on.pointercancel={_ = game.release(:pointer(event.id))}
-    on.touchstart={if fingers.lack_pointer_events { land(event.handle) }}
-    on.touchend={lift(event.handle)}
-    on.touchcancel={lift(event.handle)}
-    on.contextmenu.prevent={}
-  >
-    children()
-  </div>
+  <div class="hold-area" on.mount={listen(element)} on.contextmenu.prevent={}>children()</div>
 }
 
-fn land(touches: EventHandle) {
-  for finger in fingers.changed_in(touches) { game.press(:touch(finger)) }
+// In markup, these would capture the mouse for any of its buttons, and keep it from other controls.
+fn listen(area: HTMLElement) {
+  area.on_pointerdown(event => if event.button == 0 { hold_pointer(area, event.pointer_id) })
+  area.on_pointerup(event => release_pointer(area, event.pointer_id))
+  area.on_pointercancel(event => release_pointer(area, event.pointer_id))
+
+  // While another mouse button is down, the left one's press or release comes as a move.
+  area.on_pointermove(event => {
+    (is_left_down, is_other_down) = (event.buttons & 1 != 0, event.buttons > 1)
+    if event.button != 0 or not is_other_down { return }
+    if is_left_down {
+      hold_pointer(area, event.pointer_id)
+    } else {
+      release_pointer(area, event.pointer_id)
+    }
+  })
+
+  area.on_touchstart(event => if fingers.lack_pointer_events { hold_touches(event) })
+  area.on_touchend(event => release_touches(event))
+  area.on_touchcancel(event => release_touches(event))
 }
 
-fn lift(touches: EventHandle) {
-  for finger in fingers.changed_in(touches) { _ = game.release(:touch(finger)) }
+fn hold_pointer(area: HTMLElement, id: Int) {
+  game.press(:pointer(id))
+
+  // This is to hear it if it's let go somewhere else. A browser refuses a pointer that isn't real.
+  area.set_pointer_capture(id) catch _ {}
+}
+
+fn release_pointer(area: HTMLElement, id: Int) {
+  _ = game.release(:pointer(id))
+  if area.has_pointer_capture(id) { area.release_pointer_capture(id) }
+}
+
+fn hold_touches(event: TouchEvent) {
+  for touch in event.changed_touches { game.press(:touch(touch.identifier)) }
+}
+
+fn release_touches(event: TouchEvent) {
+  for touch in event.changed_touches { _ = game.release(:touch(touch.identifier)) }
 }
 
 // Once a run is over, a fresh press is left to whichever button has the focus.

@@ -21,12 +21,6 @@ pub fn listen() {
   document.on_touchend(event => lift(event))
 }
 
-// The fingers that a touch event says have landed or lifted.
-pub fn changed_in(handle: EventHandle) -> List<Int> {
-  event = browser.event_of(handle)?.as<TouchEvent>() else return []
-  event.changed_touches.map(touch => touch.identifier)
-}
-
 fn land(event: TouchEvent) {
   for touch in event.changed_touches {
     @taps.land(touch.identifier, touch.client_x, touch.client_y, event.touches.size)
