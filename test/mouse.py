@@ -56,12 +56,28 @@ def is_pressed(tab, selector):
     return tab.evaluate(f"document.querySelector({selector!r}).ariaPressed == 'true'")
 
 
+def check_interrupted_clicks(tab):
+    """Each other button's press and release, in the middle of a click on Mute or a drag onto it."""
+    for start in [MUTE, "h1"]:
+        for other in ["right", "middle"]:
+            start_over(tab, start)
+            for interrupt in [tab.mouse_down, tab.mouse_up]:
+                was_muted = is_pressed(tab, MUTE)
+                tab.move_mouse(tab.middle_of(start))
+                tab.mouse_down("left")
+                tab.move_mouse(tab.middle_of(MUTE))
+                interrupt(other)
+                tab.mouse_up("left")
+                assert (is_pressed(tab, MUTE) != was_muted) == (start == MUTE), (start, other)
+                tab.evaluate("getSelection().empty()")
+
+
 def check_random_steps(tab, seed, is_tap_mode):
     """The eyes and Mute follow the left button, by a model that knows nothing of the others."""
     rng, steps = random.Random(seed), []
-    place, is_shut, is_muted = "canvas", False, is_pressed(tab, MUTE)
-    start_over(tab, place)
+    start_over(tab, "canvas")
     click(tab)
+    place, pressed_at, is_shut, is_muted = "canvas", None, False, is_pressed(tab, MUTE)
     for _ in range(60):
         step = rng.choice([*MOUSE_BUTTONS, "left", *ONE_BUTTON, MUTE, "h1"])
         steps.append(step)
@@ -72,11 +88,12 @@ def check_random_steps(tab, seed, is_tap_mode):
             tab.mouse_up(step)
             if step == "left" and not is_tap_mode:
                 is_shut = False
-        elif step == "left" and place == MUTE:
-            click(tab)
-            is_muted = not is_muted
+            if step == "left" and pressed_at == place == MUTE:
+                is_muted = not is_muted
         else:
             tab.mouse_down(step)
+            if step == "left":
+                pressed_at = place
             if step == "left" and place in ONE_BUTTON:
                 is_shut = not is_shut
         assert (is_pressed(tab, ".blindfold"), is_pressed(tab, MUTE)) == (is_shut, is_muted), steps
@@ -85,8 +102,9 @@ def check_random_steps(tab, seed, is_tap_mode):
 with open_tab() as tab:
     tab.visit("/?apartment=20", 844, 390)
     tab.take_over_frames()
+    check_interrupted_clicks(tab)
     for is_tap_mode in [False, True]:
-        for seed in range(4):
+        for seed in range(6):
             check_random_steps(tab, seed, is_tap_mode)
         tab.press("t")
 
