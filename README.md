@@ -24,6 +24,7 @@ There are two ways to play every apartment, **Quick sweep** and **Deep clean**. 
 - Enter clicks a button once, however long it's held.
 - A press ends any pause. On bare floor, that press never shuts the eyes, however long it's held, but any later one does. On a rug, it shuts them at once. A press that was shutting them before P or the Pause button, and is still held, goes on shutting them.
 - A finger that's down never stops another control from working, and each tap counts once. With two fingers down, a tap counts as it lifts. It doesn't count if it slid over 15 px, if the browser began to scroll or zoom, or if another finger came and went while it rested.
+- Only the left mouse button presses anything, and the others change nothing, even in the middle of a click.
 - Where tags would overlap on a small board, a room's is just its percent, and "Stairs!" is just "!". A room's is also just its percent where the board's edge would push its middle out of the room.
 - A tag that would cover a fallen robot, or nearly, moves just above or below it.
 - On a touch screen, the browser allows no sound until a finger first lifts.
@@ -97,7 +98,8 @@ These are only tested:
 - The closing picture has each room's name and share in that room. No tag covers another's letters, in any apartment, on nine sizes of board. That holds after a fall down each stairwell too, when every tag is over a square from the robot's middle, and has its own middle in its room.
 - The robot is covered just while a press that shuts its eyes is held, or in Tap mode from one press to the next, through random presses, pauses, restarts and looks at the list. Each way to press is tried after each kind of pause, with Tap mode on and off.
 - Opening the list and leaving it, by Close or by the run's own apartment, changes nothing of a paused run. That's tried by mouse, finger, second finger and keys, held or not.
-- A tap on the board, or on any button in play, in the list or on the verdict, does the same with another finger down as it does alone. The other finger is tried in six ways.
+- A tap on the board, or on any button in play, in the list or on the verdict, does the same with another finger down as it does alone. The other finger is tried in six ways, and so is a mouse button.
+- The eyes and Mute follow the left mouse button alone, through random moves and presses of three buttons.
 - A run that's held and one that's tapped on the same ticks show the same figures and the same score. The rules of a run are never told which it is.
 - Tap mode's words, and switching it by key, mouse, finger, a second finger and another tab. It's remembered, and leaves the link and the bests alone.
 - In both ways to play, the switch, the Tap mode button, the figures, the whole board and the red button are in view during a run, best or no best. After a fall or a flat battery, the whole board, the percent, the stars, the headline and both buttons are. That's with no scrolling, at 375×553, 360×640, 390×800, 667×375, 844×390 and 1280×600, with and without a touch screen. No test plays a spotless run on the page, so that verdict was only looked at.
@@ -117,6 +119,6 @@ The robot's own picture was only looked at. No person has listened to the sounds
     stet prove --thorough
     stet test --thorough --scripts    # this needs Chromium, and Python for the scripts
 
-In site/src, rules/ has the rules and their claims, generator/ makes the apartments, and picture/ draws them. game.stet has the state, and the files beside it are the views and the sound. fingers.stet makes the clicks that a browser leaves out when two fingers are down, so a button needs only its `on.click`. The scripts in test/ drive the built site, for what a page test can't do. A change to the generator mustn't change which apartment a number gives, and links.tests fails if it does.
+In site/src, rules/ has the rules and their claims, generator/ makes the apartments, and picture/ draws them. game.stet has the state, and the files beside it are the views and the sound. fingers.stet and mouse.stet make the clicks that a browser leaves out when two fingers or two mouse buttons are down, so a button needs only its `on.click`. The scripts in test/ drive the built site, for what a page test can't do. A change to the generator mustn't change which apartment a number gives, and links.tests fails if it does.
 
 The page uses Stet's look, icons, data table, dialog, tooltips and shortcuts. The one button doesn't use widgets/shortcuts, which hears a key go down but not come up. The switch is the look's segmented buttons, and not widgets/tabs, whose arrow keys would throw a run away, and which has a panel for each choice.

@@ -4,6 +4,7 @@ import ./controls { BlindfoldButton, HoldArea }
 import ./fingers
 import ./game
 import ./guide { Guide, Hint }
+import ./mouse
 import ./picture/labels { CanvasTags, Tags }
 import ./report
 import ./rules/records { Records }
@@ -23,7 +24,10 @@ view Page() {
     class="game light"
     class.deep={game.mode == :deep}
     class.ready={game.phase == :ready}
-    on.mount={fingers.listen()}
+    on.mount={
+      fingers.listen()
+      mouse.listen()
+    }
     on.keydown={if event.key == " " { controls.hold_key(event) } else { toolbar.press_key(event) }}
     on.keyup={controls.release_key(event)}
   >
