@@ -134,3 +134,29 @@ test "on any screen, Space never scrolls, and each new run has its board and bat
     }
   }
 }
+
+const parts_in_play: List<Text> = [
+  "header button", ".total strong", ".battery b", "canvas", ".blindfold",
+]
+
+test "after a swipe to the foot of the page, the next run has Pause in view" {
+  set_time_limit(240s)
+  (width, height) = each((360, 640), (390, 800))
+  tab = open_on("/?apartment=20", width, height, true)
+  for taps in [
+    ["Try again"],
+    ["Start over"],
+    ["Deep clean"],
+    ["Apartment 20", "Number 21, 0 stars"],
+  ] {
+    tab.finger_down(css(".blindfold"), 20.0, 20.0)
+    wait(4.5s)
+    tab.finger_up()
+    tab.scroll_by(css(".verdict"), 0.0, 1000.0)
+    expect tab.bounding_box(css("main")).y < 0.0
+    for target in taps { tab.tap(target) }
+    tab.tap(css("canvas"))
+    expect_in_view(tab, parts_in_play, 11, width, height)
+    tab.press("r")
+  }
+}
