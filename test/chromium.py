@@ -112,6 +112,15 @@ class Tab:
     def lift_finger(self, finger):
         self.call("Input.dispatchTouchEvent", type="touchEnd", touchPoints=[self.fingers.pop(finger)])
 
+    def tap(self, selector):
+        self.put_finger(1, self.middle_of(selector))
+        self.lift_finger(1)
+        self.wait_for_click()
+
+    def wait_for_click(self):
+        """A click comes a moment after its finger lifts, but ahead of any later key."""
+        self.call("Input.dispatchKeyEvent", type="keyUp", key="Shift")
+
     def move_mouse(self, point):
         self.mouse_at = point
         self.send_mouse("mouseMoved", button=min(self.mouse_buttons, default="none"))

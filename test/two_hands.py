@@ -87,8 +87,7 @@ OTHER_HANDS = {
 
 
 def shown(tab):
-    # A click comes a moment after its finger lifts, but ahead of any later key.
-    tab.call("Input.dispatchKeyEvent", type="keyUp", key="Shift")
+    tab.wait_for_click()
     return tab.evaluate(SHOWN)
 
 
