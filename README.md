@@ -14,7 +14,7 @@ There are two ways to play every apartment, **Quick sweep** and **Deep clean**. 
 - Rugs have tassels, and stairs don't. A fall ends the run, with no stars and no record.
 - Sweeping 45%, 60% and 75% earns a star each. At the end, the board shows the trail and each room's share. A doorway counts toward the room above it or on its left, as a wide screen shows them.
 - In play, the figures, the whole board and the red button are in view together. A short upright phone has its figures beside the board, and a very small one on its side leaves out the title.
-- The verdict gives the percent swept, and is in view together with the whole board. On an upright phone, the title, the switch, Tap mode and the toolbar move to the foot of the page to make room, until the next run. A narrow window with a mouse does that only if it's short.
+- The verdict gives the percent swept, and is in view together with the whole board. On an upright phone, the title, the switch, Tap mode and the toolbar move to the foot of the page to make room, until the next run. A narrow window with a mouse does that only if it's short. Each new run scrolls back to the top.
 - There are 99 apartments, and a link such as `?apartment=12` always gives the same one. The browser keeps your best in each.
 - The floor plans of apartments 1 to 99 never change, since links and saved bests depend on them.
 - Floor that furniture seals off is left out of the target. Floor that only a stairwell cuts off stays out of it too. What's left out is hatched, whether it's bare or a rug.
@@ -103,7 +103,8 @@ These are only tested:
 - A run that's held and one that's tapped on the same ticks show the same figures and the same score. The rules of a run are never told which it is.
 - Tap mode's words, and switching it by key, mouse, finger, a second finger and another tab. It's remembered, and leaves the link and the bests alone.
 - In both ways to play, the switch, the Tap mode button, the figures, the whole board and the red button are in view during a run, best or no best. After a fall or a flat battery, the whole board, the percent, the stars, the headline and both buttons are. That's with no scrolling, at 375×553, 360×640, 390×800, 667×375, 844×390 and 1280×600, with and without a touch screen. No test plays a spotless run on the page, so that verdict was only looked at.
-- The board comes back after the browser's GPU restarts, and is scrolled into view for each new run.
+- The board comes back after the browser's GPU restarts.
+- However a new run is begun, and though the page was scrolled to its foot, everything is where it is on loading.
 - A bump and a fall sound when they happen or not at all, and never while muted. A docking has notes of its own.
 - Saving, including from several tabs. Neither way to play changes the other's bests, and old bests are Quick sweep's.
 - Links, switching, and staying in the chosen way.

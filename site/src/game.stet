@@ -136,11 +136,10 @@ pub fn restart() {
   @phase = :ready
   @pace = Pace()
   @button = Button(@gesture)
-  show_board()
-}
 
-// On a small screen, the player may have scrolled down. The gauges are at the top of the board.
-fn show_board() { Window.scroll_into_view("gauges") }
+  // On a small screen, the player may have scrolled down.
+  Window.scroll("html", 0, 0)
+}
 
 task pause_when_away {
   loop {
@@ -176,7 +175,9 @@ fn play(ticks: Int) {
 
 fn finish() {
   @phase = :over
-  show_board()
+
+  // The gauges are at the top of the board.
+  Window.scroll_into_view("gauges")
   if @run.ending() == :fell { sound.tumble() } else { sound.wind_down() }
   percent = stars.score(@run) else return
   played = @number
