@@ -160,3 +160,30 @@ test "after a swipe to the foot of the page, the next run has Pause in view" {
     tab.press("r")
   }
 }
+
+test "on a short phone, everything is in view in play, best or no best" {
+  set_time_limit(240s)
+  (address, slot) =
+    each(("/?apartment=99", "records"), ("/?apartment=99&mode=deep", "deep_records"))
+  tab = open_on(address, 568, 280, true)
+  tab.tap(css("canvas"))
+  for bests in ["[]", "[[99,100]]"] {
+    tab.store(:local, slot, "\{\"bests\":{bests}}")
+    wait(100ms)
+    expect tab.is_visible("Best 100%") == (bests != "[]")
+    for (width, height) in [
+      (568, 280), (568, 320), (640, 280), (667, 331), (740, 304), (780, 288), (320, 454),
+      (375, 500),
+    ] {
+      tab.resize(width, height)
+      expect_in_view(
+        tab,
+        parts_in_play + [".bin p"],
+        if slot == "records" { 11 } else { 13 },
+        width,
+        height,
+      )
+      expect tab.bounding_box(css("main")).y == 0.0 and not tab.overflows_horizontally(css("html"))
+    }
+  }
+}
