@@ -13,7 +13,7 @@ There are two ways to play every apartment, **Quick sweep** and **Deep clean**. 
 - Hold until it's all the way across. If it opens its eyes on a rug, it freezes, and the battery goes on draining.
 - Rugs have tassels, and stairs don't. A fall ends the run, with no stars and no record.
 - Sweeping 45%, 60% and 75% earns a star each. At the end, the board shows the trail and each room's share. A doorway counts toward the room above it or on its left, as a wide screen shows them.
-- In play, the figures, the whole board and the red button are in view together. A short upright phone has its figures beside the board, and a very small one on its side leaves out the title.
+- In play, the buttons above the board, the figures, the whole board and the whole red button are in view together. That holds on any touch screen from 568×280 on its side or 320×454 upright, at the browser's usual font size. A short upright phone has its figures beside the board, and a very small one on its side leaves out the title. On the shortest, the board shrinks, and the guide is under the red button and may be out of view.
 - The verdict gives the percent swept, and is in view together with the whole board. On an upright phone, the title, the switch, Tap mode and the toolbar move to the foot of the page to make room, until the next run. A narrow window with a mouse does that only if it's short. Each new run scrolls back to the top.
 - There are 99 apartments, and a link such as `?apartment=12` always gives the same one. The browser keeps your best in each.
 - The floor plans of apartments 1 to 99 never change, since links and saved bests depend on them.
@@ -103,6 +103,7 @@ These are only tested:
 - A run that's held and one that's tapped on the same ticks show the same figures and the same score. The rules of a run are never told which it is.
 - Tap mode's words, and switching it by key, mouse, finger, a second finger and another tab. It's remembered, and leaves the link and the bests alone.
 - In both ways to play, the switch, the Tap mode button, the figures, the whole board and the red button are in view during a run, best or no best. After a fall or a flat battery, the whole board, the percent, the stars, the headline and both buttons are. That's with no scrolling, at 375×553, 360×640, 390×800, 667×375, 844×390 and 1280×600, with and without a touch screen. No test plays a spotless run on the page, so that verdict was only looked at.
+- In play, in both ways, best or no best, the same parts are in view on over 1,300 sizes of touch screen, from 568×280 and 320×454 up. That's with the fonts of the machine that runs the tests.
 - The board comes back after the browser's GPU restarts.
 - However a new run is begun, and though the page was scrolled to its foot, everything is where it is on loading.
 - A bump and a fall sound when they happen or not at all, and never while muted. A docking has notes of its own.

@@ -408,6 +408,12 @@ aside {
   h1 { position: absolute; clip-path: inset(50%) }
 }
 
+/* The narrowest keep the toolbar to one row, even with a best. */
+@media (max-width: 350px) {
+  .toolbar { --gap: 0px }
+  .toolbar > button:not(.icon) { padding-inline: 0.375rem; font-size: 0.8125rem }
+}
+
 @media (pointer: coarse) {
   .modes kbd { display: none }
 }
@@ -435,6 +441,15 @@ aside {
   .deep .gauges { padding-block: 0.25rem }
   .deep .guide p:not(.deep-rules) { display: none }
   .deep-rules { margin: 0 }
+}
+
+/* On the shortest screens the board shrinks, and the guide goes under the red button. */
+@media (orientation: landscape) and (max-height: 350px) {
+  .game { grid-template-columns: minmax(0, min(24rem, (100dvh - 3.75rem) * 1.5)) 19rem }
+  .gauges { padding-block: 0.25rem }
+  .total strong { font-size: 1.75rem }
+  .prompt { gap: 0.15rem }
+  .guide { order: 1 }
 }
 
 /* On a tall screen the board stands on end, between the gauges and the button. */
@@ -466,7 +481,12 @@ aside {
 
 /* A short phone has no height to spare, so its gauges go beside the board. */
 @media (orientation: portrait) and (max-height: 639px) {
-  .game { grid-template-columns: minmax(0, 15rem) minmax(5.5rem, 1fr); gap: 0.25rem 0.5rem; padding-top: 0.25rem }
+  .game {
+    grid-template-columns: minmax(0, min(15rem, (100svh - 11.5rem) / 1.5)) minmax(5.5rem, 1fr);
+    gap: 0.25rem 0.5rem;
+    padding-top: 0.25rem;
+  }
+
   .game > *, aside > * { grid-column: 1 / -1 }
   .stage { grid-area: 2 / 1 }
   .gauges { grid-area: 2 / 2; grid-template-columns: minmax(0, 1fr); align-content: space-evenly; padding-inline: 0.5rem }
