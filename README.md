@@ -59,6 +59,13 @@ Three rules always hold. A square pays for battery once at most, so every run en
 
 Two rules always hold. With the eyes shut on the same ticks, a run plays and scores the same, held or tapped. (Either way, opening them between two ticks ends a dash.) With Tap mode off, everything plays as it did before there was one.
 
+### Known limits
+
+- If the browser can't save, its notice can cover the red button on a short phone, and take its taps until it's dismissed.
+- With a larger font in the browser, the red button or part of the board can be out of view.
+- In high contrast, the bars vanish, and so do the guide's samples of the dots and the hatching.
+- A sound that has begun plays on after Mute, for about a second.
+
 ## The rules that it keeps
 
 The rules in this list are proved, for any floor plan and any presses. A *tick* is 0.01 s of play, a *step* is one move of the robot, and the *target* is the floor that counts toward the percent.
@@ -106,7 +113,7 @@ These are only tested:
 - In play, in both ways, best or no best, the same parts are in view on over 1,300 sizes of touch screen, from 568×280 and 320×454 up. That's with the fonts of the machine that runs the tests.
 - The board comes back after the browser's GPU restarts.
 - However a new run is begun, and though the page was scrolled to its foot, everything is where it is on loading.
-- A bump and a fall sound when they happen or not at all, and never while muted. A docking has notes of its own.
+- A bump and a fall sound when they happen or not at all, and never begin while muted. A docking has notes of its own.
 - Saving, including from several tabs. Neither way to play changes the other's bests, and old bests are Quick sweep's.
 - Links, switching, and staying in the chosen way.
 - The keys, the pointer and touch, the figures on the page, the layout on six sizes of screen, and sample pixels of the board.
