@@ -65,6 +65,7 @@ Two rules always hold. With the eyes shut on the same ticks, a run plays and sco
 - With a larger font in the browser, the red button or part of the board can be out of view.
 - In high contrast, the bars vanish, and so do the guide's samples of the dots and the hatching.
 - A sound that has begun plays on after Mute, for about a second.
+- While a finger that landed on the red button or the board is down, the browser won't scroll for another, even in the list. Taps still work.
 
 ## The rules that it keeps
 
