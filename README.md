@@ -66,6 +66,10 @@ Two rules always hold. With the eyes shut on the same ticks, a run plays and sco
 - In high contrast, the bars vanish, and so do the guide's samples of the dots and the hatching.
 - A sound that has begun plays on after Mute, for about a second.
 - While a finger that landed on the red button or the board is down, the browser won't scroll for another, even in the list. Taps still work.
+- On a small board, the tag that shows what a docking gained can lie over the stairs.
+- The letter keys do nothing on a keyboard that isn't Latin. Space and the buttons still work.
+- The board is drawn one frame behind the run and its figures.
+- Tap mode's tooltip can cover part of the board, or on a phone with a keyboard the buttons below it, and take their taps.
 
 ## The rules that it keeps
 
