@@ -1,13 +1,12 @@
 import test_tabs { css, open_tab, role, wait }
 import ./generator/apartment { Apartment }
-import ./helpers { expect_in_view, open_on, screens }
+import ./helpers { expect_in_view, open_game, screens }
 import ./rules/run { Run }
 
 with test_tabs
 
 test "letting go on a rug freezes the robot, at the battery's cost, until the next press" {
-  tab = open_tab("/")
-  tab.set_frame_rate(10)
+  tab = open_game("/")
   tab.key_down("space")
 
   // It comes to its first rug after 3.49 seconds.
@@ -40,8 +39,7 @@ fn roll_to_the_brink(edit run: Run) -> Int {
 
 test "a player who lets go only for the stairs wins stars" {
   set_time_limit(180s)
-  tab = open_tab("/")
-  tab.set_frame_rate(10)
+  tab = open_game("/")
 
   // The test plays the run alongside the page, to know when to let go.
   var run = Apartment(1).start_run()
@@ -65,8 +63,7 @@ test "a player who lets go only for the stairs wins stars" {
 
 test "random clicks and keys break nothing" {
   set_time_limit(180s)
-  tab = open_tab("/")
-  tab.set_frame_rate(10)
+  tab = open_game("/")
   expect tab.run_random_steps(40) succeeds
 }
 
@@ -89,7 +86,7 @@ test "the whole board and the button are in view on any screen" {
 test "in play, the switch, the figures, the board and the button are in view, best or no best" {
   set_time_limit(180s)
   (width, height, board_width) = screens[each(0..screens.size)]
-  tab = open_on("/?apartment=88", width, height, each(false, true))
+  tab = open_game("/?apartment=88", size: (width, height), has_touch_screen: each(false, true))
   for (way, slot, bin_figures) in [
     ("Deep clean", "deep_records", 2), ("Quick sweep", "records", 0),
   ] {
@@ -115,9 +112,7 @@ test "in play, the switch, the figures, the board and the button are in view, be
 test "on any screen, Space never scrolls, and each new run has its board and battery in view" {
   set_time_limit(180s)
   (width, height) = each((375, 553), (360, 640), (700, 900), (568, 320), (844, 390), (1280, 600))
-  tab = open_tab("/?apartment=20")
-  tab.resize(width, height)
-  tab.set_frame_rate(10)
+  tab = open_game("/?apartment=20", size: (width, height))
   for way_on in ["r", "Try again", "Next apartment"] {
     tab.key_down("space")
     wait(3.6s)
@@ -142,7 +137,7 @@ const parts_in_play: List<Text> = [
 test "after a swipe to the foot of the page, the next run has Pause in view" {
   set_time_limit(240s)
   (width, height) = each((360, 640), (390, 800))
-  tab = open_on("/?apartment=20", width, height, true)
+  tab = open_game("/?apartment=20", size: (width, height), has_touch_screen: true)
   for taps in [
     ["Try again"],
     ["Start over"],
@@ -165,7 +160,7 @@ test "on a short phone, everything is in view in play, best or no best" {
   set_time_limit(240s)
   (address, slot) =
     each(("/?apartment=99", "records"), ("/?apartment=99&mode=deep", "deep_records"))
-  tab = open_on(address, 568, 280, true)
+  tab = open_game(address, size: (568, 280), has_touch_screen: true)
   tab.tap(css("canvas"))
   for bests in ["[]", "[[99,100]]"] {
     tab.store(:local, slot, "\{\"bests\":{bests}}")

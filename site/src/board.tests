@@ -1,7 +1,7 @@
 import math { tau }
 import test_tabs { BrowserTab, TestColor, css, open_tab, wait }
 import ./generator/apartment { Apartment, last_number }
-import ./helpers { color_at, left_alone }
+import ./helpers { color_at, left_alone, open_game }
 import ./picture/shapes { in_squares, middle_of, noise }
 import ./rules/floor { Area, Ground, Square }
 import ./rules/forecast { Forecast }
@@ -47,8 +47,7 @@ test "the bed is drawn over the squares that it blocks" {
 
 test "the floor is bright where the robot has been, gray where it hasn't, and hatched if sealed" {
   set_time_limit(120s)
-  tab = open_tab("/")
-  tab.set_frame_rate(10)
+  tab = open_game("/")
   tab.press("space")
   wait(3s)
   (before, after) = (left_alone(1, 280), left_alone(1, 300))
@@ -90,8 +89,7 @@ const ink = TestColor { r: 50, g: 43, b: 77, a: 255 }
 const red = TestColor { r: 229, g: 72, b: 61, a: 255 }
 
 test "dark dots show the way with its eyes open, and red ones the way with them shut" {
-  tab = open_tab("/")
-  tab.set_frame_rate(10)
+  tab = open_game("/")
   tab.press("space")
   wait(2s)
   run = left_alone(1, 200)
@@ -113,8 +111,7 @@ fn after_steps(steps: Int) -> Point {
 
 test "the dots stay still on the floor through a dash and a docking" {
   set_time_limit(120s)
-  tab = open_tab("/?mode=deep")
-  tab.set_frame_rate(10)
+  tab = open_game("/?mode=deep")
   tab.press("space")
   wait(6s)
   tab.key_down("space")
@@ -132,8 +129,7 @@ test "the dots stay still on the floor through a dash and a docking" {
 
 test "the dots stay still while the robot is frozen on a rug" {
   set_time_limit(120s)
-  tab = open_tab("/?mode=deep")
-  tab.set_frame_rate(10)
+  tab = open_game("/?mode=deep")
   tab.press("space")
   wait(6s)
   tab.key_down("space")
@@ -164,8 +160,7 @@ fn signs_of_dash(tab: BrowserTab, robot: Robot) -> (Int, Bool) {
 test "in a deep clean, a ring closes round the robot just as it begins to dash" {
   set_time_limit(120s)
   mode = each(Mode.deep, Mode.quick)
-  tab = open_tab("/?mode={mode.name}")
-  tab.set_frame_rate(20)
+  tab = open_game("/?mode={mode.name}", frame_rate: 20)
   tab.key_down("space")
   var run = Apartment(1).start_run(mode)
 
@@ -193,9 +188,7 @@ test "on a phone, the apartment is turned a quarter turn clockwise" {
 
 test "a rug has crumbs on it until it's crossed" {
   set_time_limit(120s)
-  tab = open_tab("/")
-  tab.resize(1280, 800, pixel_ratio: 2.0)
-  tab.set_frame_rate(10)
+  tab = open_game("/", size: (1280, 800), pixel_ratio: 2.0)
   wait(200ms)
   square = Square { x: 21, y: 24 }
   (x, y) = (21.14 + 0.7 * noise(square, 2), 24.14 + 0.7 * noise(square, 3))

@@ -1,6 +1,7 @@
 import random
-import test_tabs { BrowserTab, css, open_blank_tab, open_tab, role, wait }
+import test_tabs { BrowserTab, css, open_tab, role, wait }
 import ./generator/apartment { Apartment }
+import ./helpers { open_game }
 import ./rules/run { Phase }
 
 with test_tabs
@@ -43,9 +44,7 @@ test "a pointer that slides off before it's let go still lets go" {
 }
 
 test "with two fingers down, the sensor stays covered until both lift" {
-  tab = open_blank_tab()
-  tab.add_touch_screen()
-  tab.visit("/")
+  tab = open_game("/", has_touch_screen: true)
   tab.finger_down(css("canvas"), 50.0, 50.0, finger: 1)
   tab.finger_down(button, 20.0, 20.0, finger: 2)
   tab.finger_up(finger: 1)
@@ -115,8 +114,7 @@ fn perform(tab: BrowserTab, step: Step, edit down: Set<Hand>) {
 
 test "the robot is covered just while a press that shuts its eyes is held, and only R loses a run" {
   set_time_limit(300s)
-  tab = open_tab("/?apartment=20")
-  tab.set_frame_rate(10)
+  tab = open_game("/?apartment=20")
   start = Apartment(20).start_run()
 
   // A hand that's down stops holding if the player starts over or goes away.
@@ -152,8 +150,7 @@ test "the robot is covered just while a press that shuts its eyes is held, and o
 
 test "in Tap mode, only a press or starting over changes the eyes, and the run follows them" {
   set_time_limit(300s)
-  tab = open_tab("/?apartment=20")
-  tab.set_frame_rate(10)
+  tab = open_game("/?apartment=20")
   tab.press("t")
   start = Apartment(20).start_run()
   var down = Set<Hand>(), is_shut = false, phase = Phase.ready, run = copy start

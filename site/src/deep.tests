@@ -1,6 +1,6 @@
 // A deep clean, played on the page. Its rules are tested tick by tick in rules/deep.tests.
 import test_tabs { BrowserTab, css, open_tab, role, wait }
-import ./helpers { expect_in_view, open_on, squares_swept }
+import ./helpers { expect_in_view, open_game, squares_swept }
 
 with test_tabs
 
@@ -8,8 +8,7 @@ with test_tabs
 fn figures(tab: BrowserTab) -> List<Text> { tab.texts(css(".total strong, .battery b, .bin b")) }
 
 fn tap_to_start() -> BrowserTab {
-  tab = open_tab("/?apartment=1&mode=deep")
-  tab.set_frame_rate(10)
+  tab = open_game("/?apartment=1&mode=deep")
   tab.press("space")
   tab
 }
@@ -48,8 +47,7 @@ test "left alone, the robot recharges, and a flat battery scores all that was sw
 
 test "a fall before any docking has no score and no best" {
   set_time_limit(120s)
-  tab = open_tab("/?apartment=20&mode=deep")
-  tab.set_frame_rate(20)
+  tab = open_game("/?apartment=20&mode=deep", frame_rate: 20)
   tab.key_down("space")
   wait(2.95s)
   expect tab.texts(role(:status)) == ["Eyes shut. Mind the stairs!"]
@@ -63,7 +61,7 @@ test "a fall before any docking has no score and no best" {
 
 test "on a short phone, a late fall scores what was kept, and it's all in view" {
   set_time_limit(180s)
-  tab = open_on("/?apartment=1&mode=deep", 375, 553, true)
+  tab = open_game("/?apartment=1&mode=deep", size: (375, 553), has_touch_screen: true)
   tab.store(:local, "records", `{"bests":[[1,62]]}`)
   tab.store(:local, "deep_records", `{"bests":[[1,27]]}`)
   tab.tap(css("canvas"))

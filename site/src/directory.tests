@@ -1,11 +1,10 @@
 import test_tabs { BrowserTab, css, open_tab, role, wait }
-import ./helpers { squares_swept, ticks_left }
+import ./helpers { open_game, squares_swept, ticks_left }
 
 with test_tabs
 
 test "picking another apartment starts it afresh, and gives it an address" {
-  tab = open_tab("/")
-  tab.set_frame_rate(10)
+  tab = open_game("/")
   tab.press("space")
   wait(1s)
   tab.click("Apartment 1")
@@ -42,8 +41,7 @@ test "a returning player starts at the first apartment that has no star" {
 }
 
 test "opening the list with Space held doesn't pick an apartment, but a fresh press does" {
-  tab = open_tab("/")
-  tab.set_frame_rate(10)
+  tab = open_game("/")
   tab.key_down("space")
   wait(2s)
   tab.click("Apartment 1")
@@ -56,8 +54,7 @@ test "opening the list with Space held doesn't pick an apartment, but a fresh pr
 
 // Tap mode, with the eyes shut from 6 s on.
 fn open_the_list_late_in_a_deep_clean() -> BrowserTab {
-  tab = open_tab("/?apartment=1&mode=deep")
-  tab.set_frame_rate(10)
+  tab = open_game("/?apartment=1&mode=deep")
   tab.press("t")
   for time in [6s, 64s] {
     tab.press("space")
@@ -95,8 +92,7 @@ test "picking another apartment gives the run up, with no best" {
 
 test "once a run is over, picking its own apartment starts it afresh" {
   set_time_limit(120s)
-  tab = open_tab("/?apartment=20")
-  tab.set_frame_rate(10)
+  tab = open_game("/?apartment=20")
   tab.key_down("space")
   wait(3.6s)
   tab.key_up("space")
@@ -144,8 +140,7 @@ test "however the list is opened and left, short of another apartment, the run s
     (Hand.enter, "dt"),
     (Hand.held_enter, "q"),
   )
-  tab = open_tab("/?apartment=20")
-  tab.set_frame_rate(10)
+  tab = open_game("/?apartment=20")
   for key in keys.chars { tab.press("{key}") }
   for _ in 0..2 { tab.press("space") }
   wait(1s)

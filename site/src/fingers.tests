@@ -1,6 +1,6 @@
 // Using the page's buttons while another finger is down.
 import test_tabs { BrowserTab, css, role, wait }
-import ./helpers { open_on, squares_swept }
+import ./helpers { open_game, squares_swept }
 
 with test_tabs
 
@@ -21,7 +21,7 @@ fn squares_swept_on_turning(tab: BrowserTab) -> Int? {
 
 test "a second finger pauses and goes on, while the first keeps the eyes shut" {
   set_time_limit(120s)
-  tab = open_on("/?apartment=20", 390, 800, true)
+  tab = open_game("/?apartment=20", size: (390, 800), has_touch_screen: true)
   tab.finger_down(css(".blindfold"), 20.0, 20.0)
   wait(2.4s)
   tap_with_second_finger(tab, "Pause")
@@ -37,7 +37,7 @@ test "a second finger pauses and goes on, while the first keeps the eyes shut" {
 
 test "each button above the board answers a second finger, and a new run waits for a new press" {
   set_time_limit(180s)
-  tab = open_on("/?apartment=20", 390, 800, true)
+  tab = open_game("/?apartment=20", size: (390, 800), has_touch_screen: true)
   resting_place = css(each(".blindfold", "canvas", "h1"))
   for way_to_start_afresh in ["Start over", "Deep clean"] {
     tab.press("space")
@@ -66,7 +66,7 @@ test "each button above the board answers a second finger, and a new run waits f
 
 test "a second finger that slides, or taps a button that isn't ready, clicks nothing" {
   set_time_limit(120s)
-  tab = open_on("/?apartment=20", 390, 800, true)
+  tab = open_game("/?apartment=20", size: (390, 800), has_touch_screen: true)
   tab.finger_down(css(".blindfold"), 20.0, 20.0)
   tab.finger_down("Start over", 15.0, 15.0, finger: 2)
   tab.finger_move("Start over", 15.0, 80.0, finger: 2)
@@ -84,7 +84,7 @@ test "a second finger that slides, or taps a button that isn't ready, clicks not
 
 test "two fingers that scroll or pinch the list pick nothing" {
   set_time_limit(120s)
-  tab = open_on("/?apartment=20", 390, 800, true)
+  tab = open_game("/?apartment=20", size: (390, 800), has_touch_screen: true)
   tab.tap("Apartment 20")
   tab.finger_down("Number 21, 0 stars", 15.0, 15.0, finger: 1)
   tab.finger_down("Number 33, 0 stars", 15.0, 15.0, finger: 2)
@@ -95,7 +95,7 @@ test "two fingers that scroll or pinch the list pick nothing" {
 
 test "the red button can be held and let go while a finger that has swiped is still down" {
   set_time_limit(120s)
-  tab = open_on("/?apartment=20", 390, 800, true)
+  tab = open_game("/?apartment=20", size: (390, 800), has_touch_screen: true)
   tab.finger_down(css(".gauges"), 30.0, 30.0)
   tab.finger_move(css(".gauges"), 30.0, -10.0)
   expect tab.bounding_box(css("main")).y < 0.0

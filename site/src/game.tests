@@ -1,20 +1,14 @@
 // Real screens' frames don't come to whole ticks, and sometimes there's a long gap between two.
-import test_tabs { BrowserTab, css, open_tab, wait }
-import ./helpers { left_alone, ticks_left }
+import test_tabs { BrowserTab, css, wait }
+import ./helpers { left_alone, open_game, ticks_left }
 
 with test_tabs
 
 fn ticks_played(tab: BrowserTab) -> Int { 7500 - ticks_left(tab) }
 
-fn open_at(frame_rate: Int, number: Number) -> BrowserTab {
-  tab = open_tab("/?apartment={number}")
-  tab.set_frame_rate(frame_rate)
-  tab
-}
-
 test "the robot keeps time at 60 and at 144 frames a second" {
   set_time_limit(120s)
-  tab = open_at(each(60, 144), 1)
+  tab = open_game("/?apartment=1", frame_rate: each(60, 144))
   tab.press("space")
   for seconds in 1..=3 {
     wait(1s)
@@ -28,11 +22,11 @@ test "the robot keeps time at 60 and at 144 frames a second" {
 }
 
 // In this apartment, a robot that's covered from the start falls on its 350th tick.
-const steep: Number = 20
+const steep = "/?apartment=20"
 
 test "a fall comes on the same tick, with the same floor swept, at any frame rate" {
   set_time_limit(120s)
-  tab = open_at(each(13, 60, 144), steep)
+  tab = open_game(steep, frame_rate: each(13, 60, 144))
   tab.key_down("space")
   wait(3.6s)
   expect tab.is_visible("Those were the stairs") and ticks_played(tab) == 350
@@ -41,7 +35,7 @@ test "a fall comes on the same tick, with the same floor swept, at any frame rat
 
 test "letting go two ticks before the stairs is in time" {
   set_time_limit(120s)
-  tab = open_at(each(60, 144), steep)
+  tab = open_game(steep, frame_rate: each(60, 144))
   tab.key_down("space")
   wait(3.48s)
   tab.key_up("space")
@@ -50,7 +44,7 @@ test "letting go two ticks before the stairs is in time" {
 }
 
 test "a long gap moves the robot on by a tenth of a second, and the rest isn't made up later" {
-  tab = open_at(1, steep)
+  tab = open_game(steep, frame_rate: 1)
   tab.key_down("space")
   wait(5s)
   expect ticks_played(tab) == 5 * 10
@@ -60,7 +54,7 @@ test "a long gap moves the robot on by a tenth of a second, and the rest isn't m
 }
 
 test "no time passes for the robot while its tab is hidden" {
-  tab = open_at(each(60, 144), 1)
+  tab = open_game("/?apartment=1", frame_rate: each(60, 144))
   tab.press("space")
   wait(500ms)
   tab.hide()
@@ -75,7 +69,7 @@ test "no time passes for the robot while its tab is hidden" {
 
 test "a run that changes frame rate still lasts 75 seconds, and saves the same best" {
   set_time_limit(180s)
-  tab = open_at(60, 1)
+  tab = open_game("/?apartment=1", frame_rate: 60)
   tab.press("space")
   wait(2s)
   tab.set_frame_rate(11)

@@ -2,6 +2,24 @@ import test_tabs { BrowserTab, TestColor, css, open_blank_tab }
 import ./generator/apartment { Apartment, Number }
 import ./rules/run { Run }
 
+// Ten frames a second are the fewest that keep time, and so the quickest to test. The window is
+// 1280 by 800 unless it's given a size. A touch screen gets larger buttons.
+pub fn open_game(
+  address: Str,
+  frame_rate: Int = 10,
+  size: (Int, Int)? = none,
+  pixel_ratio: F64 = 1.0,
+  has_touch_screen: Bool = false,
+  browser: Str = "tab",
+) -> BrowserTab {
+  tab = open_blank_tab(browser: browser)
+  if has_touch_screen { tab.add_touch_screen() }
+  tab.visit(address)
+  if size is some((width, height)) { tab.resize(width, height, pixel_ratio: pixel_ratio) }
+  tab.set_frame_rate(frame_rate)
+  tab
+}
+
 // The canvas's color at a point that's given in floor squares.
 pub fn color_at(tab: BrowserTab, x: F64, y: F64) -> TestColor {
   scale = tab.bounding_box(css(".stage canvas")).width / 48.0
@@ -32,16 +50,6 @@ pub const screens: List<(Int, Int, F64)> = [
   (375, 553, 240.0), (360, 640, 240.0), (390, 800, 341.0),
   (667, 375, 303.0), (844, 390, 417.0), (1280, 600, 732.0),
 ]
-
-// A touch screen gets larger buttons.
-pub fn open_on(address: Str, width: Int, height: Int, has_touch_screen: Bool) -> BrowserTab {
-  tab = open_blank_tab()
-  if has_touch_screen { tab.add_touch_screen() }
-  tab.visit(address)
-  tab.resize(width, height)
-  tab.set_frame_rate(10)
-  tab
-}
 
 // These selectors match `count` elements, each wholly on the screen and clear of the others.
 pub fn expect_in_view(tab: BrowserTab, parts: [Str], count: Int, width: Int, height: Int) {

@@ -1,5 +1,6 @@
 // Choosing between the two ways to play, and what each keeps to itself.
 import test_tabs { BrowserTab, css, open_tab, role, wait }
+import ./helpers { open_game }
 
 with test_tabs
 
@@ -46,8 +47,7 @@ test "a deep clean's link and its list go by its own stars, and the list stays i
 }
 
 test "switching starts the apartment afresh, and choosing the way that's on does nothing" {
-  tab = open_tab("/?apartment=12")
-  tab.set_frame_rate(10)
+  tab = open_game("/?apartment=12")
   hand = each("finger", "enter", "letter")
   for (label, letter, way, address) in [
     ("Deep clean", "d", "deep", "/?apartment=12&mode=deep"),
@@ -71,8 +71,7 @@ test "switching starts the apartment afresh, and choosing the way that's on does
 
 test "Try again and Next apartment stay in a deep clean, and so does a reload" {
   set_time_limit(120s)
-  tab = open_tab("/?apartment=99&mode=deep")
-  tab.set_frame_rate(10)
+  tab = open_game("/?apartment=99&mode=deep")
   for way_forward in ["Try again", "Next apartment"] {
     tab.key_down("space")
     wait(8s)
@@ -88,8 +87,7 @@ test "Try again and Next apartment stay in a deep clean, and so does a reload" {
 
 test "runs of both kinds that end together each change only their own best" {
   set_time_limit(300s)
-  (deep, quick) = (open_tab("/?apartment=3&mode=deep"), open_tab("/?apartment=2"))
-  for tab in [deep, quick] { tab.set_frame_rate(10) }
+  (deep, quick) = (open_game("/?apartment=3&mode=deep"), open_game("/?apartment=2"))
   quick.press("space")
   wait(12.5s)
   deep.press("space")

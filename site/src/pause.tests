@@ -1,13 +1,13 @@
 // What the press that ends a pause does to the robot's eyes.
-import test_tabs { BrowserTab, css, open_tab, role, wait }
+import test_tabs { BrowserTab, css, role, wait }
+import ./helpers { open_game }
 
 with test_tabs
 
 // In this apartment a covered robot is on a rug at 2.40 s, at the brink at 3.46 s, and falls at
 // 3.50 s.
 fn hold_space_for(time: Duration) -> BrowserTab {
-  tab = open_tab("/?apartment=20")
-  tab.set_frame_rate(50)
+  tab = open_game("/?apartment=20", frame_rate: 50)
   tab.key_down("space")
   wait(time)
   tab
@@ -66,8 +66,7 @@ test "a press that ends a pause on a rug shuts the eyes at once" {
 }
 
 test "a later press shuts the eyes, even while the one that ended the pause is down" {
-  tab = open_tab("/")
-  tab.set_frame_rate(10)
+  tab = open_game("/")
   tab.press("space")
   wait(1s)
   tab.press("p")
@@ -154,8 +153,7 @@ test "whatever paused the run, and whichever hand goes on, it shuts the eyes onl
 
 // The same run as `hold_space_for` plays, in Tap mode.
 fn tap_shut_for(time: Duration) -> BrowserTab {
-  tab = open_tab("/?apartment=20")
-  tab.set_frame_rate(50)
+  tab = open_game("/?apartment=20", frame_rate: 50)
   for key in ["t", "space", "space"] { tab.press(key) }
   wait(time)
   tab

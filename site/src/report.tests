@@ -1,11 +1,11 @@
-import test_tabs { css, open_tab, wait }
+import test_tabs { css, wait }
 import ./generator/apartment { Apartment }
+import ./helpers { open_game }
 
 with test_tabs
 
 test "the battery drains only while the robot is out" {
-  tab = open_tab("/")
-  tab.set_frame_rate(10)
+  tab = open_game("/")
   wait(2s)
   expect tab.texts(css(".battery b")) == ["75 s"]
   expect tab.texts(css(".total p > *")) == ["0%", "0 of 1,137 squares"]
@@ -34,8 +34,7 @@ test "the total and each room's share are those of the robot's path" {
   set_time_limit(180s)
   expect [tally(1, 17, 28, 31), tally(29, 17, 47, 31), tally(1, 1, 13, 16)] == [254, 77, 62]
 
-  tab = open_tab("/")
-  tab.set_frame_rate(10)
+  tab = open_game("/")
   tab.key_down("space")
   wait(30s)
   expect tab.texts(css(".total p > *")) == ["34%", "393 of 1,137 squares"]

@@ -1,6 +1,6 @@
 // Switching Tap mode on and off. Playing with it is tested in tap.tests.
 import test_tabs { BrowserTab, css, open_tab, role, wait }
-import ./helpers { expect_in_view, open_on, screens }
+import ./helpers { expect_in_view, open_game, screens }
 
 with test_tabs
 
@@ -39,9 +39,7 @@ test "Tap mode works even if the browser can't save it" {
 
 test "a switch, here or in another tab, opens the eyes, and what's down does nothing more" {
   set_time_limit(120s)
-  (tab, other) = (open_tab("/"), open_tab("/"))
-  tab.set_frame_rate(10)
-  other.set_frame_rate(10)
+  (tab, other) = (open_game("/"), open_game("/"))
   switcher = each("key", "mouse", "finger", "other tab")
   for turns_on in [true, false] {
     tab.key_down("space")
@@ -78,7 +76,7 @@ test "Enter that's still down from the red button doesn't switch Tap mode back" 
 
 test "a second finger can switch Tap mode while the first is on the red button" {
   set_time_limit(120s)
-  tab = open_on("/", 390, 800, true)
+  tab = open_game("/", size: (390, 800), has_touch_screen: true)
   for turns_on in [true, false] {
     tab.finger_down(css(".blindfold"), 20.0, 20.0, finger: 1)
     expect tab.has_text(role(:status), "Eyes shut.")
@@ -98,7 +96,7 @@ test "a second finger can switch Tap mode while the first is on the red button" 
 test "on any screen, a finger can switch Tap mode in play, and everything stays in view" {
   set_time_limit(180s)
   (width, height, board_width) = screens[each(0..screens.size)]
-  tab = open_on("/?apartment=99&mode=deep", width, height, true)
+  tab = open_game("/?apartment=99&mode=deep", size: (width, height), has_touch_screen: true)
   tab.store(:local, "deep_records", `{"bests":[[99,100]]}`)
   tab.tap(css("canvas"))
   for turns_on in [true, false] {

@@ -1,16 +1,9 @@
 // Playing in Tap mode.
 import random
-import test_tabs { BrowserTab, css, open_tab, role, wait }
-import ./helpers { squares_swept, ticks_left }
+import test_tabs { BrowserTab, css, role, wait }
+import ./helpers { open_game, squares_swept, ticks_left }
 
 with test_tabs
-
-fn open_tapping(address: Str) -> BrowserTab {
-  tab = open_tab(address)
-  tab.set_frame_rate(10)
-  tab.press("t")
-  tab
-}
 
 // The hint, and the words on the red button.
 fn prompt(tab: BrowserTab) -> List<Text> { tab.texts(css(".prompt p, .blindfold")) }
@@ -26,7 +19,8 @@ fn tap_and_wait(tab: BrowserTab, time: Duration) {
 }
 
 fn deep_clean_shut_from_six_seconds_until(time: Duration) -> BrowserTab {
-  tab = open_tapping("/?apartment=1&mode=deep")
+  tab = open_game("/?apartment=1&mode=deep")
+  tab.press("t")
   tap_and_wait(tab, 6s)
   tap_and_wait(tab, time - 6s)
   tab
@@ -34,7 +28,8 @@ fn deep_clean_shut_from_six_seconds_until(time: Duration) -> BrowserTab {
 
 test "the press that starts a run only starts it, however long it repeats" {
   set_time_limit(120s)
-  tab = open_tapping("/?apartment=20")
+  tab = open_game("/?apartment=20")
+  tab.press("t")
   expect prompt(tab) == ["Press Space or tap to start.", "Tap to shut its eyes"]
   is_on = each(true, false)
   if not is_on { tab.press("t") }
@@ -54,8 +49,8 @@ test "the press that starts a run only starts it, however long it repeats" {
 
 test "a tap shuts the eyes, and the robot falls unless another opens them" {
   set_time_limit(120s)
-  tab = open_tapping("/?apartment=20")
-  tab.set_frame_rate(50)
+  tab = open_game("/?apartment=20", frame_rate: 50)
+  tab.press("t")
   tap_and_wait(tab, 1s)
   tap_and_wait(tab, 800ms)
   expect prompt(tab) == eyes_shut
@@ -114,7 +109,8 @@ test "a tap on a rug freezes the robot, and another gets it to the dock in the l
 
 test "a finger's tap counts while Space is down, and letting go of Space changes nothing" {
   set_time_limit(120s)
-  tab = open_tapping("/?apartment=1&mode=deep")
+  tab = open_game("/?apartment=1&mode=deep")
+  tab.press("t")
   tap_and_wait(tab, 6s)
   tab.key_down("space")
   wait(3.5s)
@@ -157,7 +153,8 @@ test "a switch ends a dash, even if the next press comes before any tick" {
 
 test "the verdict's advice says to tap" {
   set_time_limit(180s)
-  tab = open_tapping("/?apartment=1")
+  tab = open_game("/?apartment=1")
+  tab.press("t")
   tap_and_wait(tab, 75s)
   expect tab.has_text(css(".verdict"), "Tap the button at a door's rug") and not says_to_hold(tab)
   tab.press("t")
@@ -193,8 +190,7 @@ test "with the eyes shut on the same ticks, a run plays and scores the same, hel
     each(("/?apartment=1&mode=deep", 5, "Best 39%"), ("/?apartment=3", 3, "Those were the stairs"))
   var runs = List<List<Text>>()
   for taps in [false, true] {
-    tab = open_tab(address, browser: "{taps}")
-    tab.set_frame_rate(10)
+    tab = open_game(address, browser: "{taps}")
     if taps { tab.press("t") }
     runs.push(figures_of_run(tab, seed, taps))
     tab.close()

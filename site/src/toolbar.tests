@@ -1,10 +1,10 @@
 import test_tabs { css, open_tab, role, wait }
+import ./helpers { open_game }
 
 with test_tabs
 
 test "pausing holds the battery, and starting over fills it" {
-  tab = open_tab("/")
-  tab.set_frame_rate(10)
+  tab = open_game("/")
   uses_keys = each(true, false)
   expect tab.is_disabled("Pause")
   tab.press("space")
@@ -37,8 +37,7 @@ test "the sound stays off after a reload" {
 }
 
 test "a pointer that's down when the run ends doesn't hold the button in the next" {
-  tab = open_tab("/?apartment=12")
-  tab.set_frame_rate(10)
+  tab = open_game("/?apartment=12")
   tab.point_at(css(".blindfold"), 20.0, 20.0)
   tab.pointer_down()
   wait(8s)

@@ -1,13 +1,12 @@
-import test_tabs { BrowserTab, TestColor, css, open_tab, role, wait }
-import ./helpers { color_at, expect_in_view, left_alone, open_on, screens }
+import test_tabs { BrowserTab, TestColor, css, role, wait }
+import ./helpers { color_at, expect_in_view, left_alone, open_game, screens }
 import ./picture/shapes { in_squares }
 
 with test_tabs
 
 test "when the battery dies, the page shows the trail and each room's share" {
   set_time_limit(180s)
-  tab = open_tab("/")
-  tab.set_frame_rate(10)
+  tab = open_game("/")
   tab.press("space")
   wait(74s)
   expect not tab.is_visible("The battery is flat")
@@ -30,8 +29,7 @@ test "when the battery dies, the page shows the trail and each room's share" {
 
 test "after a fall, a key that's still being pressed doesn't dismiss the verdict" {
   set_time_limit(180s)
-  tab = open_tab("/")
-  tab.set_frame_rate(10)
+  tab = open_game("/")
   tab.key_down("space")
   wait(29s)
   expect tab.is_visible("Those were the stairs") and tab.is_disabled("Try again")
@@ -50,11 +48,8 @@ test "after a fall, a key that's still being pressed doesn't dismiss the verdict
 
 test "runs that end together in three tabs lose no best, and lower none" {
   set_time_limit(300s)
-  tabs = [1, 2, 3].map(number => open_tab("/?apartment={number}"))
-  for tab in tabs {
-    tab.set_frame_rate(10)
-    tab.press("space")
-  }
+  tabs = [1, 2, 3].map(number => open_game("/?apartment={number}"))
+  for tab in tabs { tab.press("space") }
 
   // While they play, a fourth tab saves a best that's lower than theirs will be, and a higher one.
   wait(1s)
@@ -68,9 +63,7 @@ test "runs that end together in three tabs lose no best, and lower none" {
 
 test "on a short phone, the next try starts with the top of the board in view" {
   set_time_limit(120s)
-  tab = open_tab("/?apartment=20")
-  tab.resize(375, 553)
-  tab.set_frame_rate(10)
+  tab = open_game("/?apartment=20", size: (375, 553))
   tab.key_down("space")
   wait(5s)
   tab.click("Try again")
@@ -79,9 +72,7 @@ test "on a short phone, the next try starts with the top of the board in view" {
 
 test "a tap of Space that comes just after the end doesn't scroll the board away" {
   set_time_limit(120s)
-  tab = open_tab("/?apartment=20")
-  tab.resize(700, 900)
-  tab.set_frame_rate(10)
+  tab = open_game("/?apartment=20", size: (700, 900))
   tab.key_down("space")
   wait(3.6s)
   tab.key_up("space")
@@ -97,9 +88,7 @@ fn expect_ending_in_view(tab: BrowserTab, width: Int, height: Int) {
 
 test "on a short phone, a flat battery leaves the board, the score and the verdict in view" {
   set_time_limit(180s)
-  tab = open_tab("/")
-  tab.resize(375, 553)
-  tab.set_frame_rate(10)
+  tab = open_game("/", size: (375, 553))
   tab.tap(css("canvas"))
   wait(76s)
   expect tab.texts(css(".total strong, .verdict :is(.stars, h2, button)"))
@@ -111,7 +100,7 @@ test "on a short phone, a flat battery leaves the board, the score and the verdi
 test "on any screen, the end of a run is all in view, and the page doesn't scroll to show it" {
   set_time_limit(180s)
   (width, height, board_width) = screens[each(0..screens.size)]
-  tab = open_on("/?apartment=20", width, height, each(false, true))
+  tab = open_game("/?apartment=20", size: (width, height), has_touch_screen: each(false, true))
 
   // The widest best makes the fullest toolbar. A flat battery with no star has the longest remark.
   tab.store(:local, "records", `{"bests":[[20,100]]}`)
@@ -133,7 +122,7 @@ test "on any screen, the end of a run is all in view, and the page doesn't scrol
 test "on any screen, the end of a run comes into view if the player had scrolled away" {
   set_time_limit(120s)
   (width, height, _) = screens[each(0..screens.size)]
-  tab = open_on("/?apartment=20", width, height, each(false, true))
+  tab = open_game("/?apartment=20", size: (width, height), has_touch_screen: each(false, true))
   for distance in [40.0, 1000.0] {
     tab.key_down("space")
     tab.scroll_by(css(".gauges"), 0.0, distance)
@@ -147,7 +136,11 @@ test "on any screen, the end of a run comes into view if the player had scrolled
 test "on any screen, the end of a deep clean is all in view" {
   set_time_limit(240s)
   (width, height, _) = screens[each(0..screens.size)]
-  tab = open_on("/?apartment=20&mode=deep", width, height, each(false, true))
+  tab = open_game(
+    "/?apartment=20&mode=deep",
+    size: (width, height),
+    has_touch_screen: each(false, true),
+  )
   tab.store(:local, "deep_records", `{"bests":[[20,100]]}`)
   for (words, time_open, time_held) in [
     ("It never docked", 0s, 4.5s),

@@ -1,6 +1,6 @@
 import test_tabs { BrowserTab, TestColor, css, open_tab, wait }
 import ../generator/apartment { Number }
-import ../helpers { color_at }
+import ../helpers { color_at, open_game }
 
 with test_tabs
 
@@ -27,8 +27,7 @@ fn next_words() -> List<Text> { next_tags().map(tag => tag.0) }
 
 test "when the battery dies, each room has its share written on it" with Tags = UndrawnTags {} {
   set_time_limit(180s)
-  tab = open_tab("/?apartment=17")
-  tab.set_frame_rate(10)
+  tab = open_game("/?apartment=17")
   tab.key_down("space")
   wait(25s)
   tab.key_up("space")
@@ -49,8 +48,7 @@ test "when the battery dies, each room has its share written on it" with Tags = 
 
 test "the shares are written after a fall too, until the next try" with Tags = UndrawnTags {} {
   set_time_limit(120s)
-  tab = open_tab("/?apartment=5")
-  tab.set_frame_rate(10)
+  tab = open_game("/?apartment=5")
   tab.key_down("space")
   wait(9s)
   expect tab.is_visible("Those were the stairs")
@@ -64,8 +62,7 @@ test "the shares are written after a fall too, until the next try" with Tags = U
 }
 
 test "the robot cries out for as long as it's frozen on a rug" with Tags = UndrawnTags {} {
-  tab = open_tab("/")
-  tab.set_frame_rate(10)
+  tab = open_game("/")
   tab.key_down("space")
   wait(3.6s)
   expect next_words() == []
@@ -77,8 +74,7 @@ test "the robot cries out for as long as it's frozen on a rug" with Tags = Undra
 
 test "in Tap mode, no tag says to hold" with Tags = UndrawnTags {} {
   set_time_limit(120s)
-  tab = open_tab("/?apartment=1")
-  tab.set_frame_rate(10)
+  tab = open_game("/?apartment=1")
   tab.press("t")
   expect next_words() == ["Stairs!", "Tap to cross a rug"]
   tab.press("d")
@@ -93,8 +89,7 @@ test "in Tap mode, no tag says to hold" with Tags = UndrawnTags {} {
 }
 
 test "a deep clean points out its dock until the first press" with Tags = UndrawnTags {} {
-  tab = open_tab("/?apartment=1")
-  tab.set_frame_rate(10)
+  tab = open_game("/?apartment=1")
   expect next_words() == ["Stairs!", "Hold to cross a rug"]
   tab.click("Deep clean")
   expect next_tags()[..1] == [("Dock", (14.5, 27.5))]
@@ -105,8 +100,7 @@ test "a deep clean points out its dock until the first press" with Tags = Undraw
 
 test "a docking shows what the battery really gained, for a moment" with Tags = UndrawnTags {} {
   set_time_limit(120s)
-  tab = open_tab("/?mode=deep")
-  tab.set_frame_rate(10)
+  tab = open_game("/?mode=deep")
   tab.press("space")
   wait(6s)
   tab.key_down("space")
@@ -125,8 +119,7 @@ const pill = TestColor { r: 50, g: 43, b: 77, a: 255 }
 
 test "each room's share reaches the canvas, as light letters on a dark pill" {
   set_time_limit(120s)
-  tab = open_tab("/?apartment=12")
-  tab.set_frame_rate(10)
+  tab = open_game("/?apartment=12")
   tab.key_down("space")
   wait(9s)
   for room in Apartment(12).rooms {
@@ -142,9 +135,7 @@ test "on a small phone, a narrow room's share isn't cut off at either side of th
 
   // The board is turned, which puts one of these living rooms on the left and one on the right.
   (number, edge, inside) = each((Number(4), 0.05, 1.5), (Number(20), 31.95, 30.5))
-  tab = open_tab("/?apartment={number}")
-  tab.resize(360, 640, pixel_ratio: 2.0)
-  tab.set_frame_rate(10)
+  tab = open_game("/?apartment={number}", size: (360, 640), pixel_ratio: 2.0)
   tab.key_down("space")
   wait(10s)
   scale = tab.bounding_box(css("canvas")).width / 32.0
@@ -166,9 +157,7 @@ test "on a phone that's on its side, a warning isn't cut off at the top of the b
 
 test "on a phone that's on its side, one room's share doesn't cover the next one's" {
   set_time_limit(180s)
-  tab = open_tab("/?apartment=58")
-  tab.resize(667, 375, pixel_ratio: 2.0)
-  tab.set_frame_rate(10)
+  tab = open_game("/?apartment=58", size: (667, 375), pixel_ratio: 2.0)
   tab.key_down("space")
   wait(45s)
 
@@ -178,9 +167,7 @@ test "on a phone that's on its side, one room's share doesn't cover the next one
 }
 
 fn fall_in_99_on(width: Int, height: Int) -> BrowserTab {
-  tab = open_tab("/?apartment=99")
-  tab.resize(width, height, pixel_ratio: 2.0)
-  tab.set_frame_rate(10)
+  tab = open_game("/?apartment=99", size: (width, height), pixel_ratio: 2.0)
   tab.key_down("space")
   wait(8s)
   tab
