@@ -1,5 +1,6 @@
 import test_tabs { css, open_tab, role, wait }
 import ./generator/apartment { Apartment }
+import ./hands { board, hold_space, let_go, put_down, red_button }
 import ./helpers { expect_in_view, open_game, screens }
 import ./rules/run { Run }
 
@@ -44,9 +45,7 @@ test "a player who lets go only for the stairs wins stars" {
   // The test plays the run alongside the page, to know when to let go.
   var run = Apartment(1).start_run()
   while run.ending() is none {
-    tab.key_down("space")
-    wait(100ms * roll_to_the_brink(edit run))
-    tab.key_up("space")
+    hold_space(tab, 100ms * roll_to_the_brink(edit run))
     run = after_frame(run, false)
     wait(100ms)
   }
@@ -76,7 +75,7 @@ test "the whole board and the button are in view on any screen" {
   ] {
     tab.resize(width, height)
     expect not tab.overflows_horizontally(css("html"))
-    for part in [css("canvas"), css(".blindfold")] {
+    for part in [board, red_button] {
       bounds = tab.bounding_box(part)
       expect bounds.y + bounds.height <= F64(height)
     }
@@ -101,7 +100,7 @@ test "in play, the switch, the figures, the board and the button are in view, be
         ".blindfold",
       ]
       expect_in_view(tab, parts, 12 + bin_figures, width, height)
-      expect tab.bounding_box(css("canvas")).width >= board_width
+      expect tab.bounding_box(board).width >= board_width
       expect tab.bounding_box(css("main")).y == 0.0 and not tab.overflows_horizontally(css("html"))
     }
 
@@ -114,13 +113,11 @@ test "on any screen, Space never scrolls, and each new run has its board and bat
   (width, height) = each((375, 553), (360, 640), (700, 900), (568, 320), (844, 390), (1280, 600))
   tab = open_game("/?apartment=20", size: (width, height))
   for way_on in ["r", "Try again", "Next apartment"] {
-    tab.key_down("space")
-    wait(3.6s)
-    tab.key_up("space")
-    at_the_end = tab.bounding_box(css("canvas"))
+    hold_space(tab, 3.6s)
+    at_the_end = tab.bounding_box(board)
     tab.press("space")
     wait(1s)
-    expect tab.bounding_box(css("canvas")) == at_the_end
+    expect tab.bounding_box(board) == at_the_end
 
     tab.scroll_by(css(".verdict"), 0.0, 1000.0)
     if way_on == "r" { tab.press(way_on) } else { tab.click(way_on) }
@@ -144,13 +141,13 @@ test "after a swipe to the foot of the page, the next run has Pause in view" {
     ["Deep clean"],
     ["Apartment 20", "Number 21, 0 stars"],
   ] {
-    tab.finger_down(css(".blindfold"), 20.0, 20.0)
+    put_down(tab, :finger, red_button)
     wait(4.5s)
-    tab.finger_up()
+    let_go(tab, :finger)
     tab.scroll_by(css(".verdict"), 0.0, 1000.0)
     expect tab.bounding_box(css("main")).y < 0.0
     for target in taps { tab.tap(target) }
-    tab.tap(css("canvas"))
+    tab.tap(board)
     expect_in_view(tab, parts_in_play, 11, width, height)
     tab.press("r")
   }
@@ -161,7 +158,7 @@ test "on a short phone, everything is in view in play, best or no best" {
   (address, slot) =
     each(("/?apartment=99", "records"), ("/?apartment=99&mode=deep", "deep_records"))
   tab = open_game(address, size: (568, 280), has_touch_screen: true)
-  tab.tap(css("canvas"))
+  tab.tap(board)
   for bests in ["[]", "[[99,100]]"] {
     tab.store(:local, slot, "\{\"bests\":{bests}}")
     wait(100ms)

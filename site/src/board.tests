@@ -1,6 +1,7 @@
 import math { tau }
 import test_tabs { BrowserTab, TestColor, css, open_tab, wait }
 import ./generator/apartment { Apartment, last_number }
+import ./hands { hold_space }
 import ./helpers { color_at, left_alone, open_game }
 import ./picture/shapes { in_squares, middle_of, noise }
 import ./rules/floor { Area, Ground, Square }
@@ -132,9 +133,7 @@ test "the dots stay still while the robot is frozen on a rug" {
   tab = open_game("/?mode=deep")
   tab.press("space")
   wait(6s)
-  tab.key_down("space")
-  wait(12.9s)
-  tab.key_up("space")
+  hold_space(tab, 12.9s)
 
   // The robot has taken 3,030 steps, and its cry hides the nearest dots.
   tab.set_frame_rate(30)

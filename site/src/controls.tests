@@ -1,6 +1,7 @@
 import random
 import test_tabs { BrowserTab, css, open_tab, role, wait }
 import ./generator/apartment { Apartment }
+import ./hands { Hand, board, leave_and_come_back, let_go, put_down, red_button }
 import ./helpers { open_game }
 import ./rules/run { Phase }
 
@@ -26,38 +27,35 @@ test "Space starts the run, and covers the sensor for as long as it's held" {
 
 test "Enter holds the button while that has the focus" {
   tab = open_tab("/")
-  tab.focus(button)
-  tab.key_down("enter")
+  put_down(tab, :enter, button)
   expect is_covered(tab)
-  tab.key_up("enter")
+  let_go(tab, :enter)
   expect not is_covered(tab)
 }
 
 test "a pointer that slides off before it's let go still lets go" {
   tab = open_tab("/")
-  tab.point_at(each(css(".blindfold"), css("canvas")), 20.0, 20.0)
-  tab.pointer_down()
+  put_down(tab, :mouse, each(red_button, board))
   tab.point_at(css("h1"), 5.0, 5.0)
   expect is_covered(tab)
-  tab.pointer_up()
+  let_go(tab, :mouse)
   expect not is_covered(tab)
 }
 
 test "with two fingers down, the sensor stays covered until both lift" {
   tab = open_game("/", has_touch_screen: true)
-  tab.finger_down(css("canvas"), 50.0, 50.0, finger: 1)
-  tab.finger_down(button, 20.0, 20.0, finger: 2)
-  tab.finger_up(finger: 1)
+  put_down(tab, :finger, board)
+  put_down(tab, :second_finger, button)
+  let_go(tab, :finger)
   expect is_covered(tab)
-  tab.finger_up(finger: 2)
+  let_go(tab, :second_finger)
   expect not is_covered(tab)
 }
 
 test "leaving the tab pauses the run, and lets go of the button" {
   tab = open_tab("/")
   tab.key_down("space")
-  tab.hide()
-  tab.show()
+  leave_and_come_back(tab)
   expect tab.has_text(role(:status), "Paused.")
   tab.click(button)
   expect tab.has_text(role(:status), "Eyes open.")
@@ -71,14 +69,20 @@ test "Space that's held through a pause still covers the sensor" {
   expect is_covered(tab)
 }
 
+const space_bar = Hand.key("space")
+
 // A hand presses if it's up, and lets go if it's down.
-type Hand = space | finger
 type Step = move(Hand) | pause | start_over | leave_tab | look_at_list
 
 // Opening a page is slow, so there are a few long series and not many short ones.
 fn random_steps(seed: Int) -> List<Step> {
   kinds: List<Step> = [
-    :move(:space), :move(:finger), :pause, :start_over, :leave_tab, :look_at_list,
+    :move(space_bar),
+    :move(:finger),
+    :pause,
+    :start_over,
+    :leave_tab,
+    :look_at_list,
   ]
 
   // The first three come more often, since the others let go of the button.
@@ -91,21 +95,18 @@ fn perform(tab: BrowserTab, step: Step, edit down: Set<Hand>) {
   match step {
     :move(hand) if down.has(hand) => {
       _ = down.swap_remove(hand)
-      if hand == :space { tab.key_up("space") } else { tab.finger_up() }
+      let_go(tab, hand)
     }
     :move(hand) => {
       down.add(hand)
-      if hand == :space { tab.key_down("space") } else { tab.finger_down(css("canvas"), 9.0, 9.0) }
+      put_down(tab, hand, board)
     }
     :pause => tab.press("p")
     :start_over => tab.press("r")
-    :leave_tab => {
-      tab.hide()
-      tab.show()
-    }
+    :leave_tab => leave_and_come_back(tab)
     :look_at_list => {
       tab.click("Apartment 20")
-      if down.has(:space) { tab.key_repeat("space") }
+      if down.has(space_bar) { tab.key_repeat("space") }
       for hand in copy down { perform(tab, :move(hand), edit down) }
       tab.press("escape")
     }
@@ -168,7 +169,7 @@ test "in Tap mode, only a press or starting over changes the eyes, and the run f
       :start_over => (is_shut, phase, run) = (false, :ready, copy start)
     }
 
-    expect tab.attribute(css(".blindfold"), "aria-pressed") == "{is_shut}"
+    expect tab.attribute(red_button, "aria-pressed") == "{is_shut}"
     wait(400ms)
     if phase == :rolling {
       for _ in 0..40 { _ = run.tick(is_shut) }

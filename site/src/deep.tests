@@ -1,5 +1,6 @@
 // A deep clean, played on the page. Its rules are tested tick by tick in rules/deep.tests.
 import test_tabs { BrowserTab, css, open_tab, role, wait }
+import ./hands { board, leave_and_come_back, let_go, put_down, red_button }
 import ./helpers { expect_in_view, open_game, squares_swept }
 
 with test_tabs
@@ -64,9 +65,9 @@ test "on a short phone, a late fall scores what was kept, and it's all in view" 
   tab = open_game("/?apartment=1&mode=deep", size: (375, 553), has_touch_screen: true)
   tab.store(:local, "records", `{"bests":[[1,62]]}`)
   tab.store(:local, "deep_records", `{"bests":[[1,27]]}`)
-  tab.tap(css("canvas"))
+  tab.tap(board)
   wait(6s)
-  tab.finger_down(css(".blindfold"), 20.0, 20.0)
+  put_down(tab, :finger, red_button)
   wait(3.5s)
   expect figures(tab) == ["16%", "66 s", "0%", "9.30 s"]
   expect_in_view(
@@ -79,7 +80,7 @@ test "on a short phone, a late fall scores what was kept, and it's all in view" 
   wait(62.5s)
   expect not tab.is_visible("Those were the stairs")
   wait(100ms)
-  tab.finger_up()
+  let_go(tab, :finger)
   expect tab.texts(css(".verdict :is(.stars, h2, p)")) == [
     "★★☆",
     "Those were the stairs",
@@ -108,13 +109,12 @@ test "any pause ends a dash, and so does letting go between two ticks" {
       tab.key_down("space")
     }
     "leave" => {
-      tab.hide()
-      tab.show()
+      leave_and_come_back(tab)
       tab.key_up("space")
       tab.press("p")
       tab.key_down("space")
     }
-    "second hand" => tab.tap(css("canvas"))
+    "second hand" => tab.tap(board)
     else => {}
   }
 

@@ -1,4 +1,5 @@
 import test_tabs { BrowserTab, css, open_tab, role, wait }
+import ./hands { Hand, hold_space, red_button, use }
 import ./helpers { open_game, squares_swept, ticks_left }
 
 with test_tabs
@@ -93,41 +94,16 @@ test "picking another apartment gives the run up, with no best" {
 test "once a run is over, picking its own apartment starts it afresh" {
   set_time_limit(120s)
   tab = open_game("/?apartment=20")
-  tab.key_down("space")
-  wait(3.6s)
-  tab.key_up("space")
+  hold_space(tab, 3.6s)
   expect tab.is_visible("Those were the stairs")
   tab.click("Apartment 20")
   tab.click("Number 20, 0 stars")
   expect tab.has_text(role(:status), "to start") and squares_swept(tab) == 0
 }
 
-type Hand = mouse | finger | second_finger | enter | held_enter | space | held_space
-
-fn use(tab: BrowserTab, hand: Hand, target: Str) {
-  match hand {
-    :mouse => tab.click(target)
-    :finger => tab.tap(target)
-    :second_finger => {
-      tab.finger_down(css("main:not(:has(dialog)) h1, dialog h2"), 5.0, 5.0, finger: 1)
-      tab.finger_down(target, 15.0, 15.0, finger: 2)
-      for finger in [2, 1] { tab.finger_up(finger: finger) }
-    }
-    :enter => tab.press_in(target, "enter")
-    :space => tab.press_in(target, "space")
-    :held_enter | :held_space => {
-      key = if hand == :held_enter { "enter" } else { "space" }
-      tab.focus(target)
-      tab.key_down(key)
-      tab.key_repeat(key)
-      tab.key_up(key)
-    }
-  }
-}
-
 fn figures(tab: BrowserTab) -> List<Text> {
   tab.texts(css(".gauges p"))
-    + ["{ticks_left(tab)}", tab.attribute(css(".blindfold"), "aria-pressed") else ""]
+    + ["{ticks_left(tab)}", tab.attribute(red_button, "aria-pressed") else ""]
 }
 
 // Space can't open the list, since outside it that's the red button.
@@ -136,7 +112,7 @@ test "however the list is opened and left, short of another apartment, the run s
   (way_in, keys) = each(
     (Hand.mouse, "d"),
     (Hand.finger, "t"),
-    (Hand.second_finger, "dt"),
+    (Hand.two_fingers, "dt"),
     (Hand.enter, "dt"),
     (Hand.held_enter, "q"),
   )
@@ -145,7 +121,7 @@ test "however the list is opened and left, short of another apartment, the run s
   for _ in 0..2 { tab.press("space") }
   wait(1s)
   earlier = figures(tab)
-  for way_out in Hand.all {
+  for way_out in [Hand.mouse, :finger, :two_fingers, :enter, :held_enter, :space, :held_space] {
     for target in ["Number 20, 0 stars", "Close"] {
       // The focus goes back to where it was, which may be the worst place for a key's repeat.
       tab.focus("Start over")

@@ -1,13 +1,9 @@
 // Using the page's buttons while another finger is down.
 import test_tabs { BrowserTab, css, role, wait }
+import ./hands { board, let_go, put_down, red_button, use }
 import ./helpers { open_game, squares_swept }
 
 with test_tabs
-
-fn tap_with_second_finger(tab: BrowserTab, target: Str) {
-  tab.finger_down(target, 15.0, 15.0, finger: 2)
-  tab.finger_up(finger: 2)
-}
 
 fn is_on(tab: BrowserTab, label: Str) -> Bool { tab.attribute(label, "aria-pressed") == "true" }
 
@@ -22,15 +18,15 @@ fn squares_swept_on_turning(tab: BrowserTab) -> Int? {
 test "a second finger pauses and goes on, while the first keeps the eyes shut" {
   set_time_limit(120s)
   tab = open_game("/?apartment=20", size: (390, 800), has_touch_screen: true)
-  tab.finger_down(css(".blindfold"), 20.0, 20.0)
+  put_down(tab, :finger, red_button)
   wait(2.4s)
-  tap_with_second_finger(tab, "Pause")
+  use(tab, :second_finger, "Pause")
   wait(5s)
   expect tab.has_text(role(:status), "Paused.") and squares_swept_on_turning(tab) == 64
-  tap_with_second_finger(tab, "Pause")
+  use(tab, :second_finger, "Pause")
   expect tab.has_text(role(:status), "Eyes shut.")
   wait(800ms)
-  tab.finger_up()
+  let_go(tab, :finger)
   wait(1.8s)
   expect tab.has_text(role(:status), "Eyes open.") and squares_swept_on_turning(tab) == 105
 }
@@ -45,20 +41,20 @@ test "each button above the board answers a second finger, and a new run waits f
     wait(500ms)
     for label in ["Mute", "Tap mode"] {
       for turns_on in [true, false] {
-        tap_with_second_finger(tab, label)
+        use(tab, :second_finger, label)
         expect is_on(tab, label) == turns_on
       }
     }
 
-    tap_with_second_finger(tab, "Apartment 20")
+    use(tab, :second_finger, "Apartment 20")
     expect tab.is_visible("Pick an apartment")
-    tap_with_second_finger(tab, "Close")
+    use(tab, :second_finger, "Close")
     expect tab.has_text(role(:status), "Paused.") and squares_swept_on_turning(tab) != 0
-    tap_with_second_finger(tab, way_to_start_afresh)
+    use(tab, :second_finger, way_to_start_afresh)
     tab.finger_move(resting_place, 12.0, 12.0)
     wait(500ms)
     expect tab.has_text(role(:status), "to start") and squares_swept_on_turning(tab) == 0
-    tab.finger_up()
+    let_go(tab, :finger)
   }
 
   expect is_on(tab, "Deep clean")
@@ -67,16 +63,16 @@ test "each button above the board answers a second finger, and a new run waits f
 test "a second finger that slides, or taps a button that isn't ready, clicks nothing" {
   set_time_limit(120s)
   tab = open_game("/?apartment=20", size: (390, 800), has_touch_screen: true)
-  tab.finger_down(css(".blindfold"), 20.0, 20.0)
-  tab.finger_down("Start over", 15.0, 15.0, finger: 2)
+  put_down(tab, :finger, red_button)
+  put_down(tab, :second_finger, "Start over")
   tab.finger_move("Start over", 15.0, 80.0, finger: 2)
-  tab.finger_up(finger: 2)
+  let_go(tab, :second_finger)
   wait(3.6s)
   (row, button) = (tab.bounding_box(css(".verdict .row")), tab.bounding_box("Try again"))
   for is_ready in [false, true] {
     expect tab.is_enabled("Try again") == is_ready
     tab.finger_down(css(".verdict .row"), button.x - row.x + 15.0, 15.0, finger: 2)
-    tab.finger_up(finger: 2)
+    let_go(tab, :second_finger)
     wait(1s)
     expect tab.is_visible("Those were the stairs") != is_ready
   }
@@ -86,8 +82,8 @@ test "two fingers that scroll or pinch the list pick nothing" {
   set_time_limit(120s)
   tab = open_game("/?apartment=20", size: (390, 800), has_touch_screen: true)
   tab.tap("Apartment 20")
-  tab.finger_down("Number 21, 0 stars", 15.0, 15.0, finger: 1)
-  tab.finger_down("Number 33, 0 stars", 15.0, 15.0, finger: 2)
+  put_down(tab, :finger, "Number 21, 0 stars")
+  put_down(tab, :second_finger, "Number 33, 0 stars")
   tab.finger_move("Number 33, 0 stars", 15.0, 150.0, finger: 2)
   for finger in each([1, 2], [2, 1]) { tab.finger_up(finger: finger) }
   expect tab.is_visible("Pick an apartment") and tab.address() == "/?apartment=20"
@@ -99,10 +95,10 @@ test "the red button can be held and let go while a finger that has swiped is st
   tab.finger_down(css(".gauges"), 30.0, 30.0)
   tab.finger_move(css(".gauges"), 30.0, -10.0)
   expect tab.bounding_box(css("main")).y < 0.0
-  for target in [css(".blindfold"), css("canvas")] {
-    tab.finger_down(target, 9.0, 9.0, finger: 2)
+  for target in [red_button, board] {
+    put_down(tab, :second_finger, target)
     expect tab.has_text(role(:status), "Eyes shut.")
-    tab.finger_up(finger: 2)
+    let_go(tab, :second_finger)
     expect tab.has_text(role(:status), "Eyes open.")
   }
 }

@@ -1,5 +1,6 @@
 // Real screens' frames don't come to whole ticks, and sometimes there's a long gap between two.
 import test_tabs { BrowserTab, css, wait }
+import ./hands { hold_space }
 import ./helpers { left_alone, open_game, ticks_left }
 
 with test_tabs
@@ -36,9 +37,7 @@ test "a fall comes on the same tick, with the same floor swept, at any frame rat
 test "letting go two ticks before the stairs is in time" {
   set_time_limit(120s)
   tab = open_game(steep, frame_rate: each(60, 144))
-  tab.key_down("space")
-  wait(3.48s)
-  tab.key_up("space")
+  hold_space(tab, 3.48s)
   wait(200ms)
   expect ticks_played(tab) > 350 and not tab.is_visible("Those were the stairs")
 }

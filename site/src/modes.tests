@@ -1,5 +1,6 @@
 // Choosing between the two ways to play, and what each keeps to itself.
 import test_tabs { BrowserTab, css, open_tab, role, wait }
+import ./hands { Hand, hold_space, use }
 import ./helpers { open_game }
 
 with test_tabs
@@ -48,7 +49,7 @@ test "a deep clean's link and its list go by its own stars, and the list stays i
 
 test "switching starts the apartment afresh, and choosing the way that's on does nothing" {
   tab = open_game("/?apartment=12")
-  hand = each("finger", "enter", "letter")
+  turn = each(0..3)
   for (label, letter, way, address) in [
     ("Deep clean", "d", "deep", "/?apartment=12&mode=deep"),
     ("Quick sweep", "q", "quick", "/?apartment=12"),
@@ -56,12 +57,7 @@ test "switching starts the apartment afresh, and choosing the way that's on does
     tab.press("space")
     for (status, battery) in [("to start", "75 s"), ("Eyes open.", "74 s")] {
       wait(1s)
-      match hand {
-        "finger" => tab.tap(label)
-        "enter" => tab.press_in(label, "enter")
-        else => tab.press(letter)
-      }
-
+      use(tab, [Hand.finger, :enter, :key(letter)][turn], label)
       expect way_on(tab) == way and tab.address() == address
       expect tab.has_text(role(:status), status) and tab.texts(css(".battery b")) == [battery]
       tab.press("space")
@@ -73,9 +69,7 @@ test "Try again and Next apartment stay in a deep clean, and so does a reload" {
   set_time_limit(120s)
   tab = open_game("/?apartment=99&mode=deep")
   for way_forward in ["Try again", "Next apartment"] {
-    tab.key_down("space")
-    wait(8s)
-    tab.key_up("space")
+    hold_space(tab, 8s)
     tab.click(way_forward)
     expect way_on(tab) == "deep"
   }

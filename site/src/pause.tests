@@ -1,5 +1,6 @@
 // What the press that ends a pause does to the robot's eyes.
 import test_tabs { BrowserTab, css, role, wait }
+import ./hands { Hand, board, hold_space, leave_and_come_back, let_go, put_down, red_button }
 import ./helpers { open_game }
 
 with test_tabs
@@ -31,9 +32,7 @@ test "a tap that ends a pause beside the stairs doesn't send the robot down them
   tab = hold_space_for(3.46s)
   tab.key_up("space")
   tab.press("p")
-  tab.key_down("space")
-  wait(100ms)
-  tab.key_up("space")
+  hold_space(tab, 100ms)
   tab.set_frame_rate(10)
   wait(72s)
   expect_flat_battery(tab)
@@ -43,10 +42,9 @@ test "a finger that ends a pause leaves the eyes open, however long it stays dow
   set_time_limit(180s)
   tab = hold_space_for(3.46s)
   tab.key_up("space")
-  tab.hide()
-  tab.show()
+  leave_and_come_back(tab)
   tab.set_frame_rate(10)
-  tab.finger_down(css("canvas"), 50.0, 50.0)
+  put_down(tab, :finger, board)
   for _ in 0..72 {
     expect tab.has_text(role(:status), "Eyes open.")
     wait(1s)
@@ -70,7 +68,7 @@ test "a later press shuts the eyes, even while the one that ended the pause is d
   tab.press("space")
   wait(1s)
   tab.press("p")
-  tab.finger_down(css("canvas"), 50.0, 50.0)
+  put_down(tab, :finger, board)
   expect tab.has_text(role(:status), "Eyes open.")
   tab.key_down("space")
   expect tab.has_text(role(:status), "Eyes shut.")
@@ -87,49 +85,21 @@ test "a robot whose eyes are held shut through a pause falls just as it would wi
 }
 
 type Pause = key | button | leaving | list
-type Hand = space | enter | mouse(Text) | finger(Text)
 
-fn every_hand() -> List<Hand> {
-  (button, board) = (css(".blindfold"), css("canvas"))
-  [:space, :enter, :mouse(button), :mouse(board), :finger(button), :finger(board)]
-}
+const ways_to_press: List<(Hand, Text)> = [
+  (:key("space"), red_button), (:enter, red_button), (:mouse, red_button), (:mouse, board),
+  (:finger, red_button), (:finger, board),
+]
 
 fn pause_by(tab: BrowserTab, pause: Pause) {
   match pause {
     :key => tab.press("p")
     :button => tab.click("Pause")
-    :leaving => {
-      tab.hide()
-      tab.show()
-    }
+    :leaving => leave_and_come_back(tab)
     :list => {
       tab.click("Apartment 20")
       tab.click("Close")
     }
-  }
-}
-
-fn put_down(tab: BrowserTab, hand: Hand) {
-  match hand {
-    :space => tab.key_down("space")
-    :enter => {
-      tab.focus(css(".blindfold"))
-      tab.key_down("enter")
-    }
-    :mouse(target) => {
-      tab.point_at(target, 20.0, 20.0)
-      tab.pointer_down()
-    }
-    :finger(target) => tab.finger_down(target, 20.0, 20.0)
-  }
-}
-
-fn lift(tab: BrowserTab, hand: Hand) {
-  match hand {
-    :space => tab.key_up("space")
-    :enter => tab.key_up("enter")
-    :mouse(_) => tab.pointer_up()
-    :finger(_) => tab.finger_up()
   }
 }
 
@@ -139,13 +109,13 @@ test "whatever paused the run, and whichever hand goes on, it shuts the eyes onl
   tab = hold_space_for(time)
   tab.key_up("space")
   for pause in Pause.all {
-    for hand in every_hand() {
+    for (hand, target) in ways_to_press {
       pause_by(tab, pause)
       expect tab.has_text(role(:status), "Paused.")
       for expected in [status, "Eyes shut."] {
-        put_down(tab, hand)
+        put_down(tab, hand, target)
         expect tab.has_text(role(:status), expected)
-        lift(tab, hand)
+        let_go(tab, hand)
       }
     }
   }
@@ -165,7 +135,7 @@ test "in Tap mode, shut eyes stay shut through any pause, and P goes on with the
   for pause in Pause.all {
     pause_by(tab, pause)
     expect tab.has_text(role(:status), "Paused.")
-    expect tab.attribute(css(".blindfold"), "aria-pressed") == "true"
+    expect tab.attribute(red_button, "aria-pressed") == "true"
     tab.press("p")
   }
 
@@ -178,13 +148,13 @@ test "in Tap mode, any press that ends a pause shuts the eyes only on a rug, and
   tab = tap_shut_for(time)
   for pause in Pause.all {
     // Hands take two turns or three, so that pauses come with the eyes both open and shut.
-    for i, hand in every_hand() {
+    for i, (hand, target) in ways_to_press {
       was_shut = tab.has_text(role(:status), "Eyes shut.")
       pause_by(tab, pause)
       expect tab.is_visible("Tap to open its eyes") == (was_shut and not is_on_rug)
       for is_shut in [is_on_rug, not is_on_rug, is_on_rug][..2 + i % 2] {
-        put_down(tab, hand)
-        lift(tab, hand)
+        put_down(tab, hand, target)
+        let_go(tab, hand)
         expect tab.has_text(role(:status), "Eyes shut.") == is_shut
         expect tab.is_visible("Tap to open its eyes") == is_shut
       }

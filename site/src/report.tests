@@ -1,5 +1,6 @@
 import test_tabs { css, wait }
 import ./generator/apartment { Apartment }
+import ./hands { leave_and_come_back }
 import ./helpers { open_game }
 
 with test_tabs
@@ -12,8 +13,7 @@ test "the battery drains only while the robot is out" {
   tab.press("space")
   wait(3.5s)
   expect tab.texts(css(".battery b")) == ["72 s"]
-  tab.hide()
-  tab.show()
+  leave_and_come_back(tab)
   wait(2s)
   expect tab.texts(css(".battery b")) == ["72 s"]
 }

@@ -1,5 +1,6 @@
 // Switching Tap mode on and off. Playing with it is tested in tap.tests.
 import test_tabs { BrowserTab, css, open_tab, role, wait }
+import ./hands { Hand, board, let_go, put_down, red_button, use }
 import ./helpers { expect_in_view, open_game, screens }
 
 with test_tabs
@@ -40,17 +41,12 @@ test "Tap mode works even if the browser can't save it" {
 test "a switch, here or in another tab, opens the eyes, and what's down does nothing more" {
   set_time_limit(120s)
   (tab, other) = (open_game("/"), open_game("/"))
-  switcher = each("key", "mouse", "finger", "other tab")
+  (switcher, hand) =
+    each((tab, Hand.key("t")), (tab, Hand.mouse), (tab, Hand.finger), (other, Hand.key("t")))
   for turns_on in [true, false] {
     tab.key_down("space")
     expect tab.has_text(role(:status), "Eyes shut.")
-    match switcher {
-      "key" => tab.press("t")
-      "mouse" => tab.click("Tap mode")
-      "finger" => tab.tap("Tap mode")
-      else => other.press("t")
-    }
-
+    use(switcher, hand, "Tap mode")
     wait(1s)
     expect tab.has_text(role(:status), "Eyes open.")
     tab.key_repeat("space")
@@ -64,11 +60,10 @@ test "a switch, here or in another tab, opens the eyes, and what's down does not
 
 test "Enter that's still down from the red button doesn't switch Tap mode back" {
   tab = open_tab("/")
-  tab.focus(css(".blindfold"))
-  tab.key_down("enter")
+  put_down(tab, :enter, red_button)
   tab.click("Tap mode")
   tab.key_repeat("enter")
-  tab.key_up("enter")
+  let_go(tab, :enter)
   expect is_on(tab) and tab.has_text(role(:status), "Eyes open.")
   tab.press_in("Tap mode", "enter")
   expect not is_on(tab)
@@ -78,11 +73,11 @@ test "a second finger can switch Tap mode while the first is on the red button" 
   set_time_limit(120s)
   tab = open_game("/", size: (390, 800), has_touch_screen: true)
   for turns_on in [true, false] {
-    tab.finger_down(css(".blindfold"), 20.0, 20.0, finger: 1)
+    put_down(tab, :finger, red_button)
     expect tab.has_text(role(:status), "Eyes shut.")
-    tab.finger_down("Tap mode", 20.0, 20.0, finger: 2)
-    for finger in [2, 1] {
-      tab.finger_up(finger: finger)
+    put_down(tab, :second_finger, "Tap mode")
+    for hand in [Hand.second_finger, :finger] {
+      let_go(tab, hand)
       expect is_on(tab) == turns_on and tab.has_text(role(:status), "Eyes open.")
     }
   }
@@ -98,7 +93,7 @@ test "on any screen, a finger can switch Tap mode in play, and everything stays 
   (width, height, board_width) = screens[each(0..screens.size)]
   tab = open_game("/?apartment=99&mode=deep", size: (width, height), has_touch_screen: true)
   tab.store(:local, "deep_records", `{"bests":[[99,100]]}`)
-  tab.tap(css("canvas"))
+  tab.tap(board)
   for turns_on in [true, false] {
     tab.tap("Tap mode")
     expect is_on(tab) == turns_on and tab.is_visible("Best 100%")
@@ -106,7 +101,7 @@ test "on any screen, a finger can switch Tap mode in play, and everything stays 
       "header button", ".total strong", ".battery b", ".bin p", "canvas", ".prompt p", ".blindfold",
     ]
     expect_in_view(tab, parts, 14, width, height)
-    expect tab.bounding_box(css("canvas")).width >= board_width
+    expect tab.bounding_box(board).width >= board_width
     expect tab.bounding_box(css("main")).y == 0.0 and not tab.overflows_horizontally(css("html"))
   }
 }

@@ -1,6 +1,7 @@
 // Playing in Tap mode.
 import random
 import test_tabs { BrowserTab, css, role, wait }
+import ./hands { board }
 import ./helpers { open_game, squares_swept, ticks_left }
 
 with test_tabs
@@ -115,7 +116,7 @@ test "a finger's tap counts while Space is down, and letting go of Space changes
   tab.key_down("space")
   wait(3.5s)
   taps = each(0..=2)
-  for _ in 0..taps { tab.tap(css("canvas")) }
+  for _ in 0..taps { tab.tap(board) }
   wait(500ms)
   earlier = prompt(tab)
   tab.key_up("space")

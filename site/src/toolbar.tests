@@ -1,20 +1,21 @@
 import test_tabs { css, open_tab, role, wait }
+import ./hands { Hand, let_go, put_down, red_button, use }
 import ./helpers { open_game }
 
 with test_tabs
 
 test "pausing holds the battery, and starting over fills it" {
   tab = open_game("/")
-  uses_keys = each(true, false)
+  (pausing, restarting) = each((Hand.key("p"), Hand.key("r")), (Hand.mouse, Hand.mouse))
   expect tab.is_disabled("Pause")
   tab.press("space")
   for seconds_left in ["74 s", "74 s", "73 s"] {
     wait(1.3s)
     expect tab.texts(css(".battery b")) == [seconds_left]
-    if uses_keys { tab.press("p") } else { tab.click("Pause") }
+    use(tab, pausing, "Pause")
   }
 
-  if uses_keys { tab.press("r") } else { tab.click("Start over") }
+  use(tab, restarting, "Start over")
   expect tab.texts(css(".battery b")) == ["75 s"]
 }
 
@@ -38,10 +39,9 @@ test "the sound stays off after a reload" {
 
 test "a pointer that's down when the run ends doesn't hold the button in the next" {
   tab = open_game("/?apartment=12")
-  tab.point_at(css(".blindfold"), 20.0, 20.0)
-  tab.pointer_down()
+  put_down(tab, :mouse, red_button)
   wait(8s)
-  tab.pointer_up()
+  let_go(tab, :mouse)
   tab.click("Try again")
   tab.press("space")
   expect tab.has_text(role(:status), "Eyes open.")

@@ -1,4 +1,5 @@
 import test_tabs { BrowserTab, TestColor, css, role, wait }
+import ./hands { board, hold_space }
 import ./helpers { color_at, expect_in_view, left_alone, open_game, screens }
 import ./picture/shapes { in_squares }
 
@@ -67,18 +68,16 @@ test "on a short phone, the next try starts with the top of the board in view" {
   tab.key_down("space")
   wait(5s)
   tab.click("Try again")
-  expect tab.bounding_box(css("canvas")).y >= 0.0
+  expect tab.bounding_box(board).y >= 0.0
 }
 
 test "a tap of Space that comes just after the end doesn't scroll the board away" {
   set_time_limit(120s)
   tab = open_game("/?apartment=20", size: (700, 900))
-  tab.key_down("space")
-  wait(3.6s)
-  tab.key_up("space")
+  hold_space(tab, 3.6s)
   tab.press("space")
   wait(2s)
-  expect tab.bounding_box(css("canvas")).y >= 0.0
+  expect tab.bounding_box(board).y >= 0.0
 }
 
 fn expect_ending_in_view(tab: BrowserTab, width: Int, height: Int) {
@@ -89,7 +88,7 @@ fn expect_ending_in_view(tab: BrowserTab, width: Int, height: Int) {
 test "on a short phone, a flat battery leaves the board, the score and the verdict in view" {
   set_time_limit(180s)
   tab = open_game("/", size: (375, 553))
-  tab.tap(css("canvas"))
+  tab.tap(board)
   wait(76s)
   expect tab.texts(css(".total strong, .verdict :is(.stars, h2, button)"))
     == ["27%", "☆☆☆", "The battery is flat", "Try again", "Next apartment"]
@@ -109,7 +108,7 @@ test "on any screen, the end of a run is all in view, and the page doesn't scrol
     ("The battery is flat", 0s, 76s),
   ] {
     tab.key_down("space")
-    expect tab.bounding_box(css("canvas")).width >= board_width
+    expect tab.bounding_box(board).width >= board_width
     wait(time_held)
     tab.key_up("space")
     wait(time_left)
@@ -149,9 +148,7 @@ test "on any screen, the end of a deep clean is all in view" {
   ] {
     tab.press("space")
     wait(time_open)
-    tab.key_down("space")
-    wait(time_held)
-    tab.key_up("space")
+    hold_space(tab, time_held)
     expect tab.has_text(css(".verdict"), words) and tab.bounding_box(css("main")).y == 0.0
     expect_ending_in_view(tab, width, height)
     expect_in_view(tab, [".bin p", ".verdict p"], 3, width, height)

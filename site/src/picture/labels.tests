@@ -1,5 +1,6 @@
 import test_tabs { BrowserTab, TestColor, css, open_tab, wait }
 import ../generator/apartment { Number }
+import ../hands { hold_space }
 import ../helpers { color_at, open_game }
 
 with test_tabs
@@ -28,9 +29,7 @@ fn next_words() -> List<Text> { next_tags().map(tag => tag.0) }
 test "when the battery dies, each room has its share written on it" with Tags = UndrawnTags {} {
   set_time_limit(180s)
   tab = open_game("/?apartment=17")
-  tab.key_down("space")
-  wait(25s)
-  tab.key_up("space")
+  hold_space(tab, 25s)
   wait(49s)
   expect next_tags() == []
   wait(3s)
