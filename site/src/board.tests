@@ -1,8 +1,7 @@
 import math { tau }
 import test_tabs { BrowserTab, TestColor, css, open_tab, wait }
 import ./generator/apartment { Apartment, last_number }
-import ./hands { hold_space }
-import ./helpers { color_at, left_alone, open_game }
+import ./helpers { color_at, deep_clean_until, left_alone, open_game }
 import ./picture/shapes { in_squares, middle_of, noise }
 import ./rules/floor { Area, Ground, Square }
 import ./rules/forecast { Forecast }
@@ -112,11 +111,7 @@ fn after_steps(steps: Int) -> Point {
 
 test "the dots stay still on the floor through a dash and a docking" {
   set_time_limit(120s)
-  tab = open_game("/?mode=deep")
-  tab.press("space")
-  wait(6s)
-  tab.key_down("space")
-  wait(5.5s)
+  tab = deep_clean_until(11.5s)
 
   // The robot has taken 1,550 steps, and docks on its 1,571st. Each of these frames is some seven
   // more.
@@ -130,10 +125,8 @@ test "the dots stay still on the floor through a dash and a docking" {
 
 test "the dots stay still while the robot is frozen on a rug" {
   set_time_limit(120s)
-  tab = open_game("/?mode=deep")
-  tab.press("space")
-  wait(6s)
-  hold_space(tab, 12.9s)
+  tab = deep_clean_until(18.9s)
+  tab.key_up("space")
 
   // The robot has taken 3,030 steps, and its cry hides the nearest dots.
   tab.set_frame_rate(30)

@@ -2,7 +2,7 @@ import random
 import test_tabs { BrowserTab, css, open_tab, role, wait }
 import ./generator/apartment { Apartment }
 import ./hands { Hand, board, leave_and_come_back, let_go, put_down, red_button }
-import ./helpers { open_game }
+import ./helpers { is_on, open_game }
 import ./rules/run { Phase }
 
 with test_tabs
@@ -10,7 +10,7 @@ with test_tabs
 const button = "Hold to shut its eyes"
 
 fn is_covered(tab: BrowserTab) -> Bool {
-  is_pressed = tab.attribute(button, "aria-pressed") == "true"
+  is_pressed = is_on(tab, button)
   expect tab.has_text(role(:status), "Eyes shut.") == is_pressed
   is_pressed
 }
@@ -169,7 +169,7 @@ test "in Tap mode, only a press or starting over changes the eyes, and the run f
       :start_over => (is_shut, phase, run) = (false, :ready, copy start)
     }
 
-    expect tab.attribute(red_button, "aria-pressed") == "{is_shut}"
+    expect is_on(tab, red_button) == is_shut
     wait(400ms)
     if phase == :rolling {
       for _ in 0..40 { _ = run.tick(is_shut) }

@@ -1,42 +1,29 @@
 // A deep clean, played on the page. Its rules are tested tick by tick in rules/deep.tests.
 import test_tabs { BrowserTab, css, open_tab, role, wait }
 import ./hands { board, leave_and_come_back, let_go, put_down, red_button }
-import ./helpers { expect_in_view, open_game, squares_swept }
+import ./helpers { deep_clean_until, expect_in_view, open_game, squares_swept }
 
 with test_tabs
 
 // The percent swept, the battery, the percent kept and the bin's worth.
-fn figures(tab: BrowserTab) -> List<Text> { tab.texts(css(".total strong, .battery b, .bin b")) }
-
-fn tap_to_start() -> BrowserTab {
-  tab = open_game("/?apartment=1&mode=deep")
-  tab.press("space")
-  tab
-}
-
-fn hold_from_six_seconds_until(time: Duration) -> BrowserTab {
-  tab = tap_to_start()
-  wait(6s)
-  tab.key_down("space")
-  wait(time - 6s)
-  tab
-}
+fn gauges(tab: BrowserTab) -> List<Text> { tab.texts(css(".total strong, .battery b, .bin b")) }
 
 test "only a deep clean has the bin's figures, and a guide to the dock and the dash" {
   tab = open_tab("/")
-  expect figures(tab) == ["0%", "75 s"] and not tab.has_text(css(".guide"), "dock")
+  expect gauges(tab) == ["0%", "75 s"] and not tab.has_text(css(".guide"), "dock")
   tab.click("Deep clean")
-  expect figures(tab) == ["0%", "75 s", "0%", "0.00 s"]
+  expect gauges(tab) == ["0%", "75 s", "0%", "0.00 s"]
   expect tab.has_text(css(".guide"), "dock") and tab.has_text(css(".guide"), "dashes")
 }
 
 test "left alone, the robot recharges, and a flat battery scores all that was swept" {
   set_time_limit(180s)
-  tab = tap_to_start()
+  tab = open_game("/?apartment=1&mode=deep")
+  tab.press("space")
   wait(15.6s)
-  expect figures(tab) == ["21%", "60 s", "0%", "12.05 s"]
+  expect gauges(tab) == ["21%", "60 s", "0%", "12.05 s"]
   wait(200ms)
-  expect figures(tab) == ["21%", "72 s", "21%", "0.00 s"]
+  expect gauges(tab) == ["21%", "72 s", "21%", "0.00 s"]
   wait(74.7s)
   expect not tab.is_visible("The battery is flat")
   wait(100ms)
@@ -69,7 +56,7 @@ test "on a short phone, a late fall scores what was kept, and it's all in view" 
   wait(6s)
   put_down(tab, :finger, red_button)
   wait(3.5s)
-  expect figures(tab) == ["16%", "66 s", "0%", "9.30 s"]
+  expect gauges(tab) == ["16%", "66 s", "0%", "9.30 s"]
   expect_in_view(
     tab,
     [".total strong", ".battery b", ".bin p", "canvas", ".blindfold"],
@@ -99,7 +86,7 @@ test "on a short phone, a late fall scores what was kept, and it's all in view" 
 
 test "any pause ends a dash, and so does letting go between two ticks" {
   set_time_limit(120s)
-  tab = hold_from_six_seconds_until(9.5s)
+  tab = deep_clean_until(9.5s)
   expect squares_swept(tab) == 186 and tab.has_text(role(:status), "Dashing!")
   interruption = each("none", "pause", "glance", "leave", "second hand")
   match interruption {
@@ -126,7 +113,7 @@ test "any pause ends a dash, and so does letting go between two ticks" {
 
 test "a docking in the battery's last tick keeps the run going" {
   set_time_limit(180s)
-  tab = hold_from_six_seconds_until(18.9s)
+  tab = deep_clean_until(18.9s)
   tab.key_up("space")
   wait(36.5s)
   is_in_time = each(true, false)

@@ -1,6 +1,6 @@
 import test_tabs { BrowserTab, css, open_tab, role, wait }
 import ./hands { Hand, hold_space, red_button, use }
-import ./helpers { open_game, squares_swept, ticks_left }
+import ./helpers { deep_clean_until, is_on, open_game, squares_swept, ticks_left }
 
 with test_tabs
 
@@ -53,22 +53,10 @@ test "opening the list with Space held doesn't pick an apartment, but a fresh pr
   expect tab.is_visible("Apartment 8")
 }
 
-// Tap mode, with the eyes shut from 6 s on.
-fn open_the_list_late_in_a_deep_clean() -> BrowserTab {
-  tab = open_game("/?apartment=1&mode=deep")
-  tab.press("t")
-  for time in [6s, 64s] {
-    tab.press("space")
-    wait(time)
-  }
-
-  tab.click("Apartment 1")
-  tab
-}
-
 test "Space in the list only closes it, and the run goes on to its best" {
   set_time_limit(240s)
-  tab = open_the_list_late_in_a_deep_clean()
+  tab = deep_clean_until(70s, gesture: :tap)
+  tab.click("Apartment 1")
   tab.press("space")
   expect not tab.is_visible("Pick an apartment") and tab.has_text(role(:status), "Paused.")
   expect squares_swept(tab) == 942 and tab.texts(css(".bin b"))[0] == "82%"
@@ -85,7 +73,8 @@ test "Space in the list only closes it, and the run goes on to its best" {
 
 test "picking another apartment gives the run up, with no best" {
   set_time_limit(180s)
-  tab = open_the_list_late_in_a_deep_clean()
+  tab = deep_clean_until(70s, gesture: :tap)
+  tab.click("Apartment 1")
   tab.click("Number 2, 0 stars")
   expect tab.is_visible("Apartment 2") and tab.has_text(role(:status), "to start")
   expect squares_swept(tab) == 0 and tab.stored(:local, "deep_records") is none
@@ -101,9 +90,8 @@ test "once a run is over, picking its own apartment starts it afresh" {
   expect tab.has_text(role(:status), "to start") and squares_swept(tab) == 0
 }
 
-fn figures(tab: BrowserTab) -> List<Text> {
-  tab.texts(css(".gauges p"))
-    + ["{ticks_left(tab)}", tab.attribute(red_button, "aria-pressed") else ""]
+fn state_of_run(tab: BrowserTab) -> List<Text> {
+  tab.texts(css(".gauges p")) + ["{ticks_left(tab)}", "{is_on(tab, red_button)}"]
 }
 
 // Space can't open the list, since outside it that's the red button.
@@ -120,7 +108,7 @@ test "however the list is opened and left, short of another apartment, the run s
   for key in keys.chars { tab.press("{key}") }
   for _ in 0..2 { tab.press("space") }
   wait(1s)
-  earlier = figures(tab)
+  earlier = state_of_run(tab)
   for way_out in [Hand.mouse, :finger, :two_fingers, :enter, :held_enter, :space, :held_space] {
     for target in ["Number 20, 0 stars", "Close"] {
       // The focus goes back to where it was, which may be the worst place for a key's repeat.
@@ -130,7 +118,7 @@ test "however the list is opened and left, short of another apartment, the run s
       use(tab, way_out, target)
       wait(100ms)
       expect not tab.is_visible("Pick an apartment") and tab.has_text(role(:status), "Paused.")
-      expect figures(tab) == earlier
+      expect state_of_run(tab) == earlier
     }
   }
 }

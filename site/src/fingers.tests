@@ -1,11 +1,9 @@
 // Using the page's buttons while another finger is down.
 import test_tabs { BrowserTab, css, role, wait }
 import ./hands { board, let_go, put_down, red_button, use }
-import ./helpers { open_game, squares_swept }
+import ./helpers { is_on, open_game, squares_swept }
 
 with test_tabs
-
-fn is_on(tab: BrowserTab, label: Str) -> Bool { tab.attribute(label, "aria-pressed") == "true" }
 
 // An upright phone leaves that figure out.
 fn squares_swept_on_turning(tab: BrowserTab) -> Int? {

@@ -1,5 +1,6 @@
 // The ways that a page test can press something.
 import test_tabs { BrowserTab, css, wait }
+import ./rules/button { Gesture }
 
 pub const red_button = css(".blindfold")
 pub const board = css("canvas")
@@ -63,6 +64,10 @@ pub fn use(tab: BrowserTab, hand: Hand, target: Str) {
       let_go(tab, hand)
     }
   }
+}
+
+pub fn shut_eyes(tab: BrowserTab, gesture: Gesture) {
+  if gesture == :hold { tab.key_down("space") } else { tab.press("space") }
 }
 
 pub fn hold_space(tab: BrowserTab, time: Duration) {

@@ -1,5 +1,7 @@
-import test_tabs { BrowserTab, TestColor, css, open_blank_tab }
+import test_tabs { BrowserTab, TestColor, css, open_blank_tab, wait }
 import ./generator/apartment { Apartment, Number }
+import ./hands { shut_eyes }
+import ./rules/button { Gesture }
 import ./rules/run { Run }
 
 // Ten frames a second are the fewest that keep time, and so the quickest to test. The window is
@@ -18,6 +20,25 @@ pub fn open_game(
   if size is some((width, height)) { tab.resize(width, height, pixel_ratio: pixel_ratio) }
   tab.set_frame_rate(frame_rate)
   tab
+}
+
+// Apartment 1's deep clean, with the eyes open for six seconds and shut from then on. The robot
+// dashes from 7.50 s, first docks at 11.61 s, and falls at 72.07 s.
+pub fn deep_clean_until(time: Duration, gesture: Gesture = :hold) -> BrowserTab {
+  tab = open_game("/?apartment=1&mode=deep")
+  if gesture == :tap { tab.press("t") }
+  tab.press("space")
+  wait(6s)
+  shut_eyes(tab, gesture)
+  wait(time - 6s)
+  tab
+}
+
+// Whether a button such as Mute shows as pressed.
+pub fn is_on(tab: BrowserTab, button: Str) -> Bool {
+  state = tab.attribute(button, "aria-pressed")
+  expect state == "true" or state == "false"
+  state == "true"
 }
 
 // The canvas's color at a point that's given in floor squares.

@@ -1,15 +1,15 @@
 // Choosing between the two ways to play, and what each keeps to itself.
 import test_tabs { BrowserTab, css, open_tab, role, wait }
 import ./hands { Hand, hold_space, use }
-import ./helpers { open_game }
+import ./helpers { is_on, open_game }
 
 with test_tabs
 
 fn way_on(tab: BrowserTab) -> Str {
-  pressed = ["Quick sweep", "Deep clean"].map(label => tab.attribute(label, "aria-pressed") else "")
+  pressed = ["Quick sweep", "Deep clean"].map(label => is_on(tab, label))
   goals = tab.texts(css(".goals small"))
-  if pressed == ["true", "false"] and goals == ["45%", "60%", "75%"] { return "quick" }
-  if pressed == ["false", "true"] and goals == ["60%", "75%", "90%"] { return "deep" }
+  if pressed == [true, false] and goals == ["45%", "60%", "75%"] { return "quick" }
+  if pressed == [false, true] and goals == ["60%", "75%", "90%"] { return "deep" }
   "neither"
 }
 

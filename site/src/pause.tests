@@ -1,15 +1,24 @@
 // What the press that ends a pause does to the robot's eyes.
 import test_tabs { BrowserTab, css, role, wait }
-import ./hands { Hand, board, hold_space, leave_and_come_back, let_go, put_down, red_button }
-import ./helpers { open_game }
+import ./hands {
+  Hand, board, hold_space, leave_and_come_back, let_go, put_down, red_button, shut_eyes,
+}
+import ./helpers { is_on, open_game }
+import ./rules/button { Gesture }
 
 with test_tabs
 
 // In this apartment a covered robot is on a rug at 2.40 s, at the brink at 3.46 s, and falls at
 // 3.50 s.
-fn hold_space_for(time: Duration) -> BrowserTab {
+fn shut_from_the_start(time: Duration, gesture: Gesture = :hold) -> BrowserTab {
   tab = open_game("/?apartment=20", frame_rate: 50)
-  tab.key_down("space")
+
+  // In Tap mode, the first press only starts the run.
+  if gesture == :tap {
+    for key in ["t", "space"] { tab.press(key) }
+  }
+
+  shut_eyes(tab, gesture)
   wait(time)
   tab
 }
@@ -29,7 +38,7 @@ fn expect_fall_in(tab: BrowserTab, time: Duration) {
 
 test "a tap that ends a pause beside the stairs doesn't send the robot down them" {
   set_time_limit(180s)
-  tab = hold_space_for(3.46s)
+  tab = shut_from_the_start(3.46s)
   tab.key_up("space")
   tab.press("p")
   hold_space(tab, 100ms)
@@ -40,7 +49,7 @@ test "a tap that ends a pause beside the stairs doesn't send the robot down them
 
 test "a finger that ends a pause leaves the eyes open, however long it stays down" {
   set_time_limit(180s)
-  tab = hold_space_for(3.46s)
+  tab = shut_from_the_start(3.46s)
   tab.key_up("space")
   leave_and_come_back(tab)
   tab.set_frame_rate(10)
@@ -55,7 +64,7 @@ test "a finger that ends a pause leaves the eyes open, however long it stays dow
 
 test "a press that ends a pause on a rug shuts the eyes at once" {
   set_time_limit(120s)
-  tab = hold_space_for(2.4s)
+  tab = shut_from_the_start(2.4s)
   tab.press("p")
   tab.key_up("space")
   tab.key_down("space")
@@ -78,7 +87,7 @@ test "a later press shuts the eyes, even while the one that ended the pause is d
 
 test "a robot whose eyes are held shut through a pause falls just as it would without one" {
   set_time_limit(120s)
-  tab = hold_space_for(1s)
+  tab = shut_from_the_start(1s)
   tab.press("p")
   tab.press("p")
   expect_fall_in(tab, 2.5s)
@@ -106,7 +115,7 @@ fn pause_by(tab: BrowserTab, pause: Pause) {
 test "whatever paused the run, and whichever hand goes on, it shuts the eyes only on a rug" {
   set_time_limit(300s)
   (time, status) = each((3.46s, "Eyes open."), (2.4s, "Eyes shut."))
-  tab = hold_space_for(time)
+  tab = shut_from_the_start(time)
   tab.key_up("space")
   for pause in Pause.all {
     for (hand, target) in ways_to_press {
@@ -121,21 +130,13 @@ test "whatever paused the run, and whichever hand goes on, it shuts the eyes onl
   }
 }
 
-// The same run as `hold_space_for` plays, in Tap mode.
-fn tap_shut_for(time: Duration) -> BrowserTab {
-  tab = open_game("/?apartment=20", frame_rate: 50)
-  for key in ["t", "space", "space"] { tab.press(key) }
-  wait(time)
-  tab
-}
-
 test "in Tap mode, shut eyes stay shut through any pause, and P goes on with them" {
   set_time_limit(120s)
-  tab = tap_shut_for(1s)
+  tab = shut_from_the_start(1s, gesture: :tap)
   for pause in Pause.all {
     pause_by(tab, pause)
     expect tab.has_text(role(:status), "Paused.")
-    expect tab.attribute(red_button, "aria-pressed") == "true"
+    expect is_on(tab, red_button)
     tab.press("p")
   }
 
@@ -145,7 +146,7 @@ test "in Tap mode, shut eyes stay shut through any pause, and P goes on with the
 test "in Tap mode, any press that ends a pause shuts the eyes only on a rug, and the next flips them" {
   set_time_limit(300s)
   (time, is_on_rug) = each((3.46s, false), (2.4s, true))
-  tab = tap_shut_for(time)
+  tab = shut_from_the_start(time, gesture: :tap)
   for pause in Pause.all {
     // Hands take two turns or three, so that pauses come with the eyes both open and shut.
     for i, (hand, target) in ways_to_press {

@@ -1,33 +1,31 @@
 // Switching Tap mode on and off. Playing with it is tested in tap.tests.
-import test_tabs { BrowserTab, css, open_tab, role, wait }
+import test_tabs { css, open_tab, role, wait }
 import ./hands { Hand, board, let_go, put_down, red_button, use }
-import ./helpers { expect_in_view, open_game, screens }
+import ./helpers { expect_in_view, is_on, open_game, screens }
 
 with test_tabs
-
-fn is_on(tab: BrowserTab) -> Bool { tab.attribute("Tap mode", "aria-pressed") == "true" }
 
 test "Tap mode is off at first, is remembered everywhere, and leaves the link and the bests alone" {
   set_time_limit(120s)
   tab = open_tab("/")
   tab.store(:local, "records", `{"bests":[[1,62]]}`)
   tab.visit("/?apartment=1")
-  expect tab.attribute("Tap mode", "aria-pressed") == "false"
+  expect not is_on(tab, "Tap mode")
   tab.press("t")
-  expect is_on(tab) and tab.address() == "/?apartment=1"
+  expect is_on(tab, "Tap mode") and tab.address() == "/?apartment=1"
   tab.reload()
-  expect is_on(tab)
+  expect is_on(tab, "Tap mode")
   for address in ["/?apartment=2", "/?apartment=1&mode=deep", "/?apartment=1"] {
     tab.visit(address)
     tab.key_down("space")
-    expect is_on(tab) and tab.has_text(role(:status), "Eyes open.")
+    expect is_on(tab, "Tap mode") and tab.has_text(role(:status), "Eyes open.")
     tab.key_up("space")
   }
 
   expect tab.is_visible("Best 62%") and tab.stored(:local, "records") == `{"bests":[[1,62]]}`
   tab.click("Tap mode")
   tab.reload()
-  expect not is_on(tab)
+  expect not is_on(tab, "Tap mode")
 }
 
 test "Tap mode works even if the browser can't save it" {
@@ -35,7 +33,7 @@ test "Tap mode works even if the browser can't save it" {
   tab.set_storage_full(true)
   tab.press("t")
   for _ in 0..2 { tab.press("space") }
-  expect is_on(tab) and tab.has_text(css(".prompt"), "Eyes shut.")
+  expect is_on(tab, "Tap mode") and tab.has_text(css(".prompt"), "Eyes shut.")
 }
 
 test "a switch, here or in another tab, opens the eyes, and what's down does nothing more" {
@@ -52,7 +50,7 @@ test "a switch, here or in another tab, opens the eyes, and what's down does not
     tab.key_repeat("space")
     tab.key_up("space")
     expect tab.has_text(role(:status), "Eyes open.")
-    expect is_on(tab) == turns_on and is_on(other) == turns_on
+    expect is_on(tab, "Tap mode") == turns_on and is_on(other, "Tap mode") == turns_on
   }
 
   expect tab.texts(css(".battery b")) == ["73 s"]
@@ -64,9 +62,9 @@ test "Enter that's still down from the red button doesn't switch Tap mode back" 
   tab.click("Tap mode")
   tab.key_repeat("enter")
   let_go(tab, :enter)
-  expect is_on(tab) and tab.has_text(role(:status), "Eyes open.")
+  expect is_on(tab, "Tap mode") and tab.has_text(role(:status), "Eyes open.")
   tab.press_in("Tap mode", "enter")
-  expect not is_on(tab)
+  expect not is_on(tab, "Tap mode")
 }
 
 test "a second finger can switch Tap mode while the first is on the red button" {
@@ -78,14 +76,14 @@ test "a second finger can switch Tap mode while the first is on the red button" 
     put_down(tab, :second_finger, "Tap mode")
     for hand in [Hand.second_finger, :finger] {
       let_go(tab, hand)
-      expect is_on(tab) == turns_on and tab.has_text(role(:status), "Eyes open.")
+      expect is_on(tab, "Tap mode") == turns_on and tab.has_text(role(:status), "Eyes open.")
     }
   }
 
   tab.press_in("Tap mode", "enter")
-  expect is_on(tab)
+  expect is_on(tab, "Tap mode")
   tab.tap("Tap mode")
-  expect not is_on(tab)
+  expect not is_on(tab, "Tap mode")
 }
 
 test "on any screen, a finger can switch Tap mode in play, and everything stays in view" {
@@ -96,7 +94,7 @@ test "on any screen, a finger can switch Tap mode in play, and everything stays 
   tab.tap(board)
   for turns_on in [true, false] {
     tab.tap("Tap mode")
-    expect is_on(tab) == turns_on and tab.is_visible("Best 100%")
+    expect is_on(tab, "Tap mode") == turns_on and tab.is_visible("Best 100%")
     parts = [
       "header button", ".total strong", ".battery b", ".bin p", "canvas", ".prompt p", ".blindfold",
     ]

@@ -2,7 +2,7 @@
 import random
 import test_tabs { BrowserTab, css, role, wait }
 import ./hands { board }
-import ./helpers { open_game, squares_swept, ticks_left }
+import ./helpers { deep_clean_until, open_game, squares_swept, ticks_left }
 
 with test_tabs
 
@@ -19,33 +19,25 @@ fn tap_and_wait(tab: BrowserTab, time: Duration) {
   wait(time)
 }
 
-fn deep_clean_shut_from_six_seconds_until(time: Duration) -> BrowserTab {
-  tab = open_game("/?apartment=1&mode=deep")
-  tab.press("t")
-  tap_and_wait(tab, 6s)
-  tap_and_wait(tab, time - 6s)
-  tab
-}
-
 test "the press that starts a run only starts it, however long it repeats" {
   set_time_limit(120s)
   tab = open_game("/?apartment=20")
   tab.press("t")
   expect prompt(tab) == ["Press Space or tap to start.", "Tap to shut its eyes"]
-  is_on = each(true, false)
-  if not is_on { tab.press("t") }
-  expect says_to_hold(tab) != is_on
+  is_tapping = each(true, false)
+  if not is_tapping { tab.press("t") }
+  expect says_to_hold(tab) != is_tapping
   tab.key_down("space")
   for _ in 0..17 {
     wait(200ms)
     tab.key_repeat("space")
-    expect (prompt(tab) == eyes_open) == is_on
+    expect (prompt(tab) == eyes_open) == is_tapping
   }
 
   wait(100ms)
-  expect tab.is_visible("Those were the stairs") != is_on
+  expect tab.is_visible("Those were the stairs") != is_tapping
   wait(1.5s)
-  expect squares_swept(tab) == (if is_on { 80 } else { 87 })
+  expect squares_swept(tab) == (if is_tapping { 80 } else { 87 })
 }
 
 test "a tap shuts the eyes, and the robot falls unless another opens them" {
@@ -69,7 +61,7 @@ test "a tap shuts the eyes, and the robot falls unless another opens them" {
 
 test "two taps play a whole deep clean, for the same best, and the next starts with open eyes" {
   set_time_limit(180s)
-  tab = deep_clean_shut_from_six_seconds_until(7.4s)
+  tab = deep_clean_until(7.4s, gesture: :tap)
   expect prompt(tab) == eyes_shut
   wait(100ms)
   expect tab.has_text(role(:status), "Dashing!")
@@ -93,7 +85,7 @@ test "two taps play a whole deep clean, for the same best, and the next starts w
 
 test "a tap on a rug freezes the robot, and another gets it to the dock in the last tick" {
   set_time_limit(180s)
-  tab = deep_clean_shut_from_six_seconds_until(18.9s)
+  tab = deep_clean_until(18.9s, gesture: :tap)
   tap_and_wait(tab, 36.5s)
   expect prompt(tab) == ["Frozen with fright! Tap to go on.", "Tap to shut its eyes"]
   expect squares_swept(tab) == 267 and not says_to_hold(tab)
@@ -129,7 +121,7 @@ test "a finger's tap counts while Space is down, and letting go of Space changes
 
 test "switching Tap mode off opens the eyes, and the run goes on by holding" {
   set_time_limit(120s)
-  tab = deep_clean_shut_from_six_seconds_until(9.5s)
+  tab = deep_clean_until(9.5s, gesture: :tap)
   tab.press("t")
   expect prompt(tab) == [eyes_open[0], "Hold to shut its eyes"]
   wait(1.5s)
@@ -145,7 +137,7 @@ test "switching Tap mode off opens the eyes, and the run goes on by holding" {
 
 test "a switch ends a dash, even if the next press comes before any tick" {
   set_time_limit(120s)
-  tab = deep_clean_shut_from_six_seconds_until(7.5s)
+  tab = deep_clean_until(7.5s, gesture: :tap)
   expect tab.has_text(role(:status), "Dashing!")
   tab.press("t")
   tab.key_down("space")

@@ -1,6 +1,6 @@
 import test_tabs { css, open_tab, role, wait }
 import ./hands { Hand, let_go, put_down, red_button, use }
-import ./helpers { open_game }
+import ./helpers { is_on, open_game }
 
 with test_tabs
 
@@ -32,9 +32,9 @@ test "the sound stays off after a reload" {
   tab = open_tab("/")
   tab.press("m")
   tab.reload()
-  expect tab.attribute("Mute", "aria-pressed") == "true"
+  expect is_on(tab, "Mute")
   tab.click("Mute")
-  expect tab.attribute("Mute", "aria-pressed") == "false"
+  expect not is_on(tab, "Mute")
 }
 
 test "a pointer that's down when the run ends doesn't hold the button in the next" {

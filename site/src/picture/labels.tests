@@ -1,7 +1,7 @@
 import test_tabs { BrowserTab, TestColor, css, open_tab, wait }
 import ../generator/apartment { Number }
 import ../hands { hold_space }
-import ../helpers { color_at, open_game }
+import ../helpers { color_at, deep_clean_until, open_game }
 
 with test_tabs
 
@@ -99,11 +99,7 @@ test "a deep clean points out its dock until the first press" with Tags = Undraw
 
 test "a docking shows what the battery really gained, for a moment" with Tags = UndrawnTags {} {
   set_time_limit(120s)
-  tab = open_game("/?mode=deep")
-  tab.press("space")
-  wait(6s)
-  tab.key_down("space")
-  wait(5.5s)
+  tab = deep_clean_until(11.5s)
   expect next_words() == []
 
   // The bin is worth 12.05 s, which is more than the battery has room for.
