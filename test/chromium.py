@@ -87,12 +87,27 @@ class Tab:
         self.evaluate(TAKE_OVER_FRAMES)
         self.wait_for("waiting.length")
 
+    def play_frames(self, count, rate=10):
+        """A run's first frame only starts its clock."""
+        self.evaluate(f"playFrames({count}, {rate})")
+
+    def ticks_played(self):
+        """The battery's bar is fine enough to show each of a quick sweep's 7,500 ticks."""
+        percent = self.evaluate("parseFloat(document.querySelector('.battery .bar span').style.width)")
+        return 7500 - round(75 * percent)
+
+    def squares_swept(self):
+        return self.evaluate("parseInt(document.querySelector('.total p span').textContent)")
+
     def key_down(self, key):
         self.call("Input.dispatchKeyEvent", type="keyDown", key=key, text=key)
 
+    def key_up(self, key):
+        self.call("Input.dispatchKeyEvent", type="keyUp", key=key)
+
     def press(self, key):
         self.key_down(key)
-        self.call("Input.dispatchKeyEvent", type="keyUp", key=key)
+        self.key_up(key)
 
     def middle_of(self, selector, index=0):
         """Scrolls to the element if it has to."""
@@ -119,7 +134,7 @@ class Tab:
 
     def wait_for_click(self):
         """A click comes a moment after its finger lifts, but ahead of any later key."""
-        self.call("Input.dispatchKeyEvent", type="keyUp", key="Shift")
+        self.key_up("Shift")
 
     def move_mouse(self, point):
         self.mouse_at = point

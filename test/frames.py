@@ -10,7 +10,6 @@ NOTE_WORDS = """
         fillText.apply(this, given)
     }
 """
-BATTERY = "parseFloat(document.querySelector('.battery .bar span').style.width)"
 
 with open_tab() as tab:
     tab.visit("/?apartment=5", 844, 390)
@@ -18,13 +17,13 @@ with open_tab() as tab:
     tab.key_down(" ")
 
     # These 400 gaps come to 242.4 ticks, and would come to 240 if each were rounded.
-    tab.evaluate("playFrames(401, 165)")
-    ticks = 7500 - round(75 * tab.evaluate(BATTERY))
+    tab.play_frames(401, rate=165)
+    ticks = tab.ticks_played()
     assert ticks == 242, ticks
 
-    tab.evaluate("playFrames(69, 10)")
+    tab.play_frames(69)
     tab.evaluate(NOTE_WORDS)
-    tab.evaluate("playFrames(1, 10)")
+    tab.play_frames(1)
     words = tab.evaluate("words")
     shares = ["Living room 17%", "Bedroom 28%", "Kitchen 19%", "Study 0%", "Bathroom 0%"]
     assert words == shares, words

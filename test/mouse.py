@@ -5,11 +5,11 @@ import random
 from chromium import MOUSE_BUTTONS, open_tab
 
 ONE_BUTTON, MUTE = [".blindfold", "canvas"], "[aria-label=Mute]"
-FIGURES = """[
-    document.querySelector('.verdict') ? 'fell' : 'going',
-    7500 - Math.round(75 * parseFloat(document.querySelector('.battery .bar span').style.width)),
-    parseInt(document.querySelector('.total p span').textContent),
-]"""
+
+
+def figures(tab):
+    has_fallen = tab.evaluate("Boolean(document.querySelector('.verdict'))")
+    return ["fell" if has_fallen else "going", tab.ticks_played(), tab.squares_swept()]
 
 
 def start_over(tab, target):
@@ -19,37 +19,32 @@ def start_over(tab, target):
     tab.move_mouse(tab.middle_of(target))
 
 
-def play(tab, tenths):
-    tab.evaluate(f"playFrames({tenths}, 10)")
-
-
 def click(tab):
     tab.mouse_down("left")
     tab.mouse_up("left")
 
 
-# A run's first frame only starts its clock.
 def check_holding(tab, target, other):
-    for let_go, figures in [("left", ["going", 500, 105]), (other, ["fell", 350, 87])]:
+    for let_go, expected in [("left", ["going", 500, 105]), (other, ["fell", 350, 87])]:
         start_over(tab, target)
         tab.mouse_down("left")
-        play(tab, 1 + 30)
+        tab.play_frames(1 + 30)
         tab.mouse_down(other)
-        play(tab, 2)
+        tab.play_frames(2)
         tab.mouse_up(let_go)
-        play(tab, 18)
-        assert tab.evaluate(FIGURES) == figures, (target, other, let_go, tab.evaluate(FIGURES))
+        tab.play_frames(18)
+        assert figures(tab) == expected, (target, other, let_go, figures(tab))
 
 
 def check_tapping(tab):
     start_over(tab, ".blindfold")
     click(tab)
-    play(tab, 1 + 5)
+    tab.play_frames(1 + 5)
     tab.mouse_down("right")
-    play(tab, 5)
+    tab.play_frames(5)
     click(tab)
-    play(tab, 10)
-    assert tab.evaluate(FIGURES) == ["fell", 192, 45], tab.evaluate(FIGURES)
+    tab.play_frames(10)
+    assert figures(tab) == ["fell", 192, 45], figures(tab)
 
 
 def is_pressed(tab, selector):

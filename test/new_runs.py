@@ -12,7 +12,7 @@ def in_play(tab):
 
 def after_a_fall(tab):
     tab.key_down(" ")
-    tab.evaluate("playFrames(37, 10)")
+    tab.play_frames(37)
     tab.wait_for("document.querySelector('.verdict')")
 
 

@@ -1,5 +1,7 @@
 #!/usr/bin/env -S python3 -B
 """Listens to runs in a browser that allows no sound until a key, a click or a lifted finger."""
+import contextlib
+
 from chromium import open_tab
 
 # A note that's started while the sound is suspended is kept, and plays whenever that ends.
@@ -13,26 +15,32 @@ LISTEN = """
 """
 
 
-def space(tab, is_down):
-    tab.call("Input.dispatchKeyEvent", type="keyDown" if is_down else "keyUp", key=" ")
+@contextlib.contextmanager
+def space(tab):
+    tab.key_down(" ")
+    yield
+    tab.key_up(" ")
 
 
-def mouse(tab, is_down):
-    tab.call("Input.dispatchMouseEvent", type="mousePressed" if is_down else "mouseReleased",
-             x=100, y=150, button="left")
+@contextlib.contextmanager
+def mouse(tab):
+    tab.move_mouse(tab.middle_of("canvas"))
+    tab.mouse_down("left")
+    yield
+    tab.mouse_up("left")
 
 
-def finger(tab, is_down):
-    tab.call("Input.dispatchTouchEvent", type="touchStart" if is_down else "touchEnd",
-             touchPoints=[{"x": 100, "y": 150}] if is_down else [])
+@contextlib.contextmanager
+def finger(tab):
+    tab.put_finger(1, tab.middle_of("canvas"))
+    yield
+    tab.lift_finger(1)
 
 
 def notes_of_a_run(tab, hand):
-    hand(tab, True)
-    tab.wait_for("document.querySelector('.verdict')")
-    notes = tab.evaluate("notes.splice(0)")
-    hand(tab, False)
-    return notes
+    with hand(tab):
+        tab.wait_for("document.querySelector('.verdict')")
+        return tab.evaluate("notes.splice(0)")
 
 
 # In this apartment a covered robot bumps once, and falls with a wail and six thuds.
@@ -68,8 +76,7 @@ BUMP, SQUEAK, DOCKING = 150, 700, [220, 440]
 with open_tab() as tab:
     tab.visit("/?apartment=20&mode=deep", 700, 400)
     tab.evaluate(PITCHES)
-    space(tab, True)
-    space(tab, False)
+    tab.press(" ")
     tab.wait_for("document.querySelector('.bin b').textContent != '0%'")
     pitches = [pitch for pitch in tab.evaluate("pitches") if pitch not in (BUMP, SQUEAK)]
     assert pitches == DOCKING, pitches

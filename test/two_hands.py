@@ -31,7 +31,7 @@ SHOWN = """[
 
 def in_play(tab):
     tab.press(" ")
-    tab.evaluate("playFrames(2, 10)")
+    tab.play_frames(2)
 
 
 def at_the_list(tab):
@@ -42,7 +42,7 @@ def at_the_list(tab):
 def after_a_fall(tab):
     tab.press(" ")
     tab.press(" ")
-    tab.evaluate("playFrames(37, 10)")
+    tab.play_frames(37)
     tab.wait_for("document.querySelector('.verdict button:enabled')")
 
 
