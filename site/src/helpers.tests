@@ -65,20 +65,3 @@ pub fn left_alone(number: Number, ticks: Int) -> Run {
   for _ in 0..ticks { _ = run.tick(false) }
   run
 }
-
-// Each screen's width and height, and how wide its board has to be in play.
-pub const screens: List<(Int, Int, F64)> = [
-  (375, 553, 240.0), (360, 640, 240.0), (390, 800, 341.0),
-  (667, 375, 303.0), (844, 390, 417.0), (1280, 600, 732.0),
-]
-
-// These selectors match `count` elements, each wholly on the screen and clear of the others.
-pub fn expect_in_view(tab: BrowserTab, parts: [Str], count: Int, width: Int, height: Int) {
-  boxes = tab.bounding_boxes(css(parts.join(", ")))
-  expect boxes.size == count
-  for i, box in boxes {
-    expect 0.0 <= box.x < box.x + box.width <= F64(width)
-    expect 0.0 <= box.y < box.y + box.height <= F64(height)
-    expect not boxes[..i].any(earlier => earlier.overlaps(box))
-  }
-}

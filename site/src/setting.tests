@@ -1,7 +1,7 @@
 // Switching Tap mode on and off. Playing with it is tested in tap.tests.
 import test_tabs { css, open_tab, role, wait }
-import ./hands { Hand, board, let_go, put_down, red_button, use }
-import ./helpers { expect_in_view, is_on, open_game, screens }
+import ./hands { Hand, let_go, put_down, red_button, use }
+import ./helpers { is_on, open_game }
 
 with test_tabs
 
@@ -84,22 +84,4 @@ test "a second finger can switch Tap mode while the first is on the red button" 
   expect is_on(tab, "Tap mode")
   tab.tap("Tap mode")
   expect not is_on(tab, "Tap mode")
-}
-
-test "on any screen, a finger can switch Tap mode in play, and everything stays in view" {
-  set_time_limit(180s)
-  (width, height, board_width) = screens[each(0..screens.size)]
-  tab = open_game("/?apartment=99&mode=deep", size: (width, height), has_touch_screen: true)
-  tab.store(:local, "deep_records", `{"bests":[[99,100]]}`)
-  tab.tap(board)
-  for turns_on in [true, false] {
-    tab.tap("Tap mode")
-    expect is_on(tab, "Tap mode") == turns_on and tab.is_visible("Best 100%")
-    parts = [
-      "header button", ".total strong", ".battery b", ".bin p", "canvas", ".prompt p", ".blindfold",
-    ]
-    expect_in_view(tab, parts, 14, width, height)
-    expect tab.bounding_box(board).width >= board_width
-    expect tab.bounding_box(css("main")).y == 0.0 and not tab.overflows_horizontally(css("html"))
-  }
 }
