@@ -71,7 +71,7 @@ PITCHES = """
         return setValueAtTime.call(this, value, time)
     }
 """
-BUMP, SQUEAK, DOCKING = 150, 700, [220, 440]
+BUMP, SQUEAK, DOCKING, CHIME = 150, 700, [220, 440], [659, 784, 1047]
 
 with open_tab() as tab:
     tab.visit("/?apartment=20&mode=deep", 700, 400)
@@ -80,3 +80,18 @@ with open_tab() as tab:
     tab.wait_for("document.querySelector('.bin b').textContent != '0%'")
     pitches = [pitch for pitch in tab.evaluate("pitches") if pitch not in (BUMP, SQUEAK)]
     assert pitches == DOCKING, pitches
+
+# In this deep clean, the stars come at 37.01 s and 43.79 s, and the fall at 72.07 s.
+with open_tab() as tab:
+    tab.visit("/?apartment=1&mode=deep", 700, 400)
+    tab.evaluate(PITCHES)
+    tab.take_over_frames()
+    tab.press(" ")
+    tab.play_frames(1 + 60)
+    tab.key_down(" ")
+    for frames, chimes in [(310, 0), (1, 1), (66, 1), (1, 2), (283, 2)]:
+        tab.play_frames(frames)
+        pitches = [pitch for pitch in tab.evaluate("pitches") if pitch in CHIME]
+        assert pitches == CHIME * chimes, (frames, pitches)
+
+    assert tab.evaluate("document.querySelector('.verdict h2').textContent") == "Those were the stairs"

@@ -2,7 +2,7 @@ import random
 import test_tabs { BrowserTab, css, open_tab, role, wait }
 import ./generator/apartment { Apartment }
 import ./hands { Hand, board, leave_and_come_back, let_go, put_down, red_button }
-import ./helpers { is_on, open_game }
+import ./helpers { is_on, open_game, squares_swept }
 import ./rules/run { Phase }
 
 with test_tabs
@@ -178,4 +178,17 @@ test "in Tap mode, only a press or starting over changes the eyes, and the run f
     expect tab.texts(css(".total p span")) == ["{run.cleaning.cleaned.size} of 1,058 squares"]
     if run.ending() is not none { break }
   }
+}
+
+test "a finger goes on holding the button while the phone is turned" {
+  set_time_limit(120s)
+  tab = open_game("/?apartment=20", size: (390, 800), has_touch_screen: true)
+  put_down(tab, :finger, red_button)
+  wait(2.4s)
+  tab.resize(800, 390)
+  expect is_covered(tab) and squares_swept(tab) == 64
+  wait(800ms)
+  let_go(tab, :finger)
+  wait(1.8s)
+  expect tab.has_text(role(:status), "Eyes open.") and squares_swept(tab) == 105
 }

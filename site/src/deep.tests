@@ -1,7 +1,7 @@
 // A deep clean, played on the page. Its rules are tested tick by tick in rules/deep.tests.
 import test_tabs { BrowserTab, css, open_tab, role, wait }
 import ./hands { board, leave_and_come_back, let_go, put_down, red_button }
-import ./helpers { deep_clean_until, open_game, squares_swept }
+import ./helpers { deep_clean_until, open_game, play_ticks, squares_swept }
 
 with test_tabs
 
@@ -121,4 +121,17 @@ test "a docking in the battery's last tick keeps the run going" {
       == ["★★☆", "The battery is flat", "80% swept."]
     expect squares_swept(tab) == 912 and tab.is_visible("Best 80%")
   }
+}
+
+// test/sound.py hears their chimes.
+test "each star lights on the tick that earns it" {
+  set_time_limit(180s)
+  tab = deep_clean_until(37s)
+  expect tab.count(css(".reached")) == 0
+  play_ticks(tab, 1)
+  expect tab.texts(css(".reached")) == ["60%"] and squares_swept(tab) == 683
+  play_ticks(tab, 4378 - 3701)
+  expect tab.texts(css(".reached")) == ["60%"]
+  play_ticks(tab, 1)
+  expect tab.texts(css(".reached")) == ["60%", "75%"] and squares_swept(tab) == 854
 }

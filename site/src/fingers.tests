@@ -1,17 +1,9 @@
 // Using the page's buttons while another finger is down.
-import test_tabs { BrowserTab, css, role, wait }
+import test_tabs { css, role, wait }
 import ./hands { board, let_go, put_down, red_button, use }
-import ./helpers { is_on, open_game, squares_swept }
+import ./helpers { is_on, open_game, squares_swept_on_turning }
 
 with test_tabs
-
-// An upright phone leaves that figure out.
-fn squares_swept_on_turning(tab: BrowserTab) -> Int? {
-  tab.resize(800, 390)
-  squares = squares_swept(tab)
-  tab.resize(390, 800)
-  squares
-}
 
 test "a second finger pauses and goes on, while the first keeps the eyes shut" {
   set_time_limit(120s)
@@ -20,13 +12,14 @@ test "a second finger pauses and goes on, while the first keeps the eyes shut" {
   wait(2.4s)
   use(tab, :second_finger, "Pause")
   wait(5s)
-  expect tab.has_text(role(:status), "Paused.") and squares_swept_on_turning(tab) == 64
+  expect tab.has_text(role(:status), "Paused.") and squares_swept_on_turning(tab, 390, 800) == 64
   use(tab, :second_finger, "Pause")
   expect tab.has_text(role(:status), "Eyes shut.")
   wait(800ms)
   let_go(tab, :finger)
   wait(1.8s)
-  expect tab.has_text(role(:status), "Eyes open.") and squares_swept_on_turning(tab) == 105
+  expect tab.has_text(role(:status), "Eyes open.")
+    and squares_swept_on_turning(tab, 390, 800) == 105
 }
 
 test "each button above the board answers a second finger, and a new run waits for a new press" {
@@ -47,11 +40,11 @@ test "each button above the board answers a second finger, and a new run waits f
     use(tab, :second_finger, "Apartment 20")
     expect tab.is_visible("Pick an apartment")
     use(tab, :second_finger, "Close")
-    expect tab.has_text(role(:status), "Paused.") and squares_swept_on_turning(tab) != 0
+    expect tab.has_text(role(:status), "Paused.") and squares_swept_on_turning(tab, 390, 800) != 0
     use(tab, :second_finger, way_to_start_afresh)
     tab.finger_move(resting_place, 12.0, 12.0)
     wait(500ms)
-    expect tab.has_text(role(:status), "to start") and squares_swept_on_turning(tab) == 0
+    expect tab.has_text(role(:status), "to start") and squares_swept_on_turning(tab, 390, 800) == 0
     let_go(tab, :finger)
   }
 

@@ -22,6 +22,14 @@ pub fn open_game(
   tab
 }
 
+// Plays exactly this many ticks, in few frames.
+pub fn play_ticks(tab: BrowserTab, ticks: Int) {
+  tab.set_frame_rate(10)
+  wait(100ms * (ticks / 10))
+  tab.set_frame_rate(100)
+  wait(10ms * (ticks % 10))
+}
+
 // Apartment 1's deep clean, with the eyes open for six seconds and shut from then on. The robot
 // dashes from 7.50 s, first docks at 11.61 s, and falls at 72.07 s.
 pub fn deep_clean_until(time: Duration, gesture: Gesture = :hold) -> BrowserTab {
@@ -48,7 +56,15 @@ pub fn color_at(tab: BrowserTab, x: F64, y: F64) -> TestColor {
 }
 
 pub fn squares_swept(tab: BrowserTab) -> Int? {
-  tab.texts(css(".total p span"))[0].cut(' ').0.to_int()
+  tab.texts(css(".total p span"))[0].cut(' ').0.replace(",", "").to_int()
+}
+
+// An upright phone leaves that figure out, so this turns it on its side for a moment.
+pub fn squares_swept_on_turning(tab: BrowserTab, width: Int, height: Int) -> Int? {
+  tab.resize(height, width)
+  squares = squares_swept(tab)
+  tab.resize(width, height)
+  squares
 }
 
 // The battery's bar is fine enough to show each of its 7,500 ticks.

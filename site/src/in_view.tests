@@ -1,8 +1,8 @@
 // What has to be in view without scrolling, and on which screens. Two scripts add to this.
 // test/sizes.py tries play on many more touch screens, and test/new_runs.py more ways to restart.
-import test_tabs { BrowserTab, css, wait }
+import test_tabs { BrowserTab, css, role, wait }
 import ./hands { Hand, board, hold_space, let_go, put_down, red_button, use }
-import ./helpers { is_on, open_game }
+import ./helpers { is_on, open_game, play_ticks, squares_swept_on_turning }
 import ./rules/run { Mode }
 
 with test_tabs
@@ -271,4 +271,33 @@ test "after a swipe to the foot of the page, the next run has Pause in view" {
     expect_play_in_view(tab, if is_on(tab, "Deep clean") { :deep } else { :quick }, screen)
     tab.press("r")
   }
+}
+
+// The eyes open for one tick after each of these.
+const glances: List<Int> = [
+  1576, 1792, 1924, 2058, 5018, 5052, 5377, 5412, 5449, 5897, 6028, 6079, 6326, 7259, 7456, 8821,
+  8939, 8993, 9599, 9708, 11123, 11185, 11441, 11592, 12270,
+]
+
+test "on a short phone, a spotless deep clean has three stars and a best, in view with the board" {
+  set_time_limit(300s)
+  tab = open_sized("/?apartment=1&mode=deep", :short_phone, true)
+  tab.key_down("space")
+  var played = 0
+  for tick in glances {
+    play_ticks(tab, tick - played)
+    tab.key_up("space")
+    play_ticks(tab, 1)
+    tab.key_down("space")
+    played = tick + 1
+  }
+
+  play_ticks(tab, 12520 - played)
+  expect tab.has_text(role(:status), "Eyes shut.")
+    and squares_swept_on_turning(tab, 375, 553) == 1136
+  play_ticks(tab, 1)
+  expect tab.texts(css(".verdict :is(.stars, h2, b)")) == ["★★★", "Spotless!", "100% swept."]
+  expect_end_in_view(tab, :deep, :short_phone)
+  expect tab.texts(css(".share b")) == List.filled(5, "100%") and tab.is_visible("Best 100%")
+  expect tab.stored(:local, "deep_records") == `{"bests":[[1,100]]}`
 }

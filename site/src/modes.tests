@@ -92,3 +92,27 @@ test "runs of both kinds that end together each change only their own best" {
   expect deep.stored(:local, "deep_records") == `{"bests":[[3,59]]}`
   expect deep.stored(:local, "records") == `{"bests":[[2,28]]}`
 }
+
+test "a link with no apartment opens the last if only that has no star, and the first if none" {
+  set_time_limit(120s)
+  tab = open_tab("/")
+  for (starred, address, opened) in [(98, "/", 99), (98, "/?mode=deep", 1), (99, "/", 1)] {
+    bests = List.filled_by(starred, i => "[{i + 1},45]").join(",")
+    tab.store(:local, "records", "\{\"bests\":[{bests}]}")
+    tab.visit(address)
+    expect tab.is_visible("Apartment {opened}")
+  }
+}
+
+test "damaged bests count as none, and the next run's is saved" {
+  set_time_limit(180s)
+  tab = open_game("/")
+  tab.store(:local, "records", "garbage")
+  tab.reload()
+  expect tab.is_visible("Apartment 1") and tab.count(css(".toolbar > b")) == 0
+  tab.press("space")
+  wait(75s)
+  expect tab.is_visible("Best 27%")
+  tab.reload()
+  expect tab.is_visible("Best 27%")
+}

@@ -1,6 +1,8 @@
 // What the press that ends a pause does to the robot's eyes.
 import test_tabs { BrowserTab, css, role, wait }
-import ./hands { Hand, board, hold_space, leave_and_come_back, let_go, put_down, red_button, shut_eyes }
+import ./hands {
+  Hand, board, hold_space, leave_and_come_back, let_go, put_down, red_button, shut_eyes,
+}
 import ./helpers { is_on, open_game }
 import ./rules/button { Gesture }
 

@@ -1,7 +1,7 @@
 import test_tabs { css, wait }
 import ./generator/apartment { Apartment }
 import ./hands { leave_and_come_back }
-import ./helpers { open_game }
+import ./helpers { open_game, play_ticks }
 
 with test_tabs
 
@@ -42,4 +42,15 @@ test "the total and each room's share are those of the robot's path" {
   // With their doorways, those three rooms have 327, 206 and 167 squares to clean.
   expect tab.texts(css(".rooms tbody tr > *"))
     == ["Living room", "77%", "Bedroom", "0%", "Kitchen", "37%", "Study", "0%", "Bathroom", "37%"]
+}
+
+// test/colors.py sees that a low battery is red.
+test "the battery is low from when it says 10 s" {
+  set_time_limit(180s)
+  tab = open_game("/?apartment=1")
+  tab.press("space")
+  play_ticks(tab, 6499)
+  expect tab.texts(css(".battery:not(.low) b")) == ["11 s"]
+  play_ticks(tab, 1)
+  expect tab.texts(css(".battery.low b")) == ["10 s"]
 }

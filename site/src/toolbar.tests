@@ -1,6 +1,6 @@
 import test_tabs { css, open_tab, role, wait }
 import ./hands { Hand, let_go, put_down, red_button, use }
-import ./helpers { is_on, open_game }
+import ./helpers { is_on, open_game, squares_swept }
 
 with test_tabs
 
@@ -65,4 +65,28 @@ test "whichever key is held, its repeats change nothing" {
   pressed = tab.screen()
   tab.key_repeat(key)
   expect tab.screen() == pressed
+}
+
+test "a letter does nothing with Ctrl, Alt or Meta, or while the list is open" {
+  set_time_limit(120s)
+  tab = open_game("/?apartment=20")
+  tab.press("space")
+  wait(2s)
+  in_play = tab.screen()
+  for keys in ["ctrl+d", "alt+r", "meta+t"] {
+    tab.press(keys)
+    expect tab.screen() == in_play
+  }
+
+  tab.click("Apartment 20")
+  at_the_list = tab.screen()
+  for letter in ["p", "r", "m", "t", "q", "d"] {
+    tab.press(letter)
+    expect tab.screen() == at_the_list
+  }
+
+  expect tab.is_visible("Pick an apartment")
+  tab.click("Close")
+  expect not is_on(tab, "Mute") and not is_on(tab, "Tap mode") and is_on(tab, "Quick sweep")
+  expect tab.has_text(role(:status), "Paused.") and squares_swept(tab) == 45
 }
