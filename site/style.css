@@ -16,10 +16,13 @@ body {
   background: var(--paper);
 }
 
-/* The board is as large as the window's height allows, with the panel beside it. */
+/* The board is as large as the window's height allows, with the panel beside it. Its sides are
+   as 3 to 2, and it gets the height that's left by the rest of the page. */
 .game {
+  /* A header for fingers, its gap and the padding come to 5.5rem, and 1.5rem is spare. */
+  --rest-of-page: 7rem;
   display: grid;
-  grid-template-columns: minmax(0, max(24rem, (100dvh - 7rem) * 1.5)) 19rem;
+  grid-template-columns: minmax(0, max(24rem, (100dvh - var(--rest-of-page)) * 1.5)) 19rem;
   gap: 0.75rem 1.25rem;
   place-content: center;
   min-height: 100dvh;
@@ -392,119 +395,45 @@ aside {
 .tasseled { border-inline: 3px dotted #fff8e7; background: #121016 }
 .hatched { background: repeating-linear-gradient(135deg, #9c94b3 0 5px, #756c98 5px 7px) }
 
-/* On a small screen, the title and the best take two lines each, which leaves room for the switch. */
-@media (orientation: portrait), (max-width: 1000px), (max-height: 580px) {
+/* Smaller screens
+
+   The rules above are for a large window. Below come the header, the verdict, and then the layouts
+   of a wide screen and of an upright one. A screen gets all that's in the queries that it matches.
+   None overrides another, except where an upright phone moves its header for the verdict.
+   test/sizes.py tries both sides of each length in the queries, so give those in px. */
+
+/* A tight header has the title and the best on two lines each, which leaves room for the switch. */
+@media (orientation: portrait), (width <= 1000px), (height <= 580px) {
   .game > header { column-gap: 0.5rem }
   h1 { font-size: 1rem; line-height: 1.1 }
   h1 em { display: block }
   .modes button { gap: 0.25rem; padding-inline: 0.4rem; font-size: 0.8125rem }
-  .toolbar { --gap: 0.125rem }
   .toolbar > b { width: min-content; margin-right: 0.25rem; line-height: 1.1; text-align: center }
-  .toolbar > button:not(.icon) { gap: 0.25rem; padding-inline: 0.5rem }
-}
+  .toolbar > button:not(.icon) { gap: 0.25rem }
 
-/* The smallest phones, on their side, have room only for the controls. */
-@media (orientation: landscape) and (max-width: 630px) {
-  h1 { position: absolute; clip-path: inset(50%) }
-}
+  @media (width > 350px) {
+    .toolbar { --gap: 0.125rem }
+    .toolbar > button:not(.icon) { padding-inline: 0.5rem }
+  }
 
-/* The narrowest keep the toolbar to one row, even with a best. */
-@media (max-width: 350px) {
-  .toolbar { --gap: 0px }
-  .toolbar > button:not(.icon) { padding-inline: 0.375rem; font-size: 0.8125rem }
+  /* The narrowest keep the toolbar to one row, even with a best. */
+  @media (width <= 350px) {
+    .toolbar { --gap: 0px }
+    .toolbar > button:not(.icon) { padding-inline: 0.375rem; font-size: 0.8125rem }
+  }
+
+  /* The smallest phones, on their side, have room only for the controls. */
+  @media (orientation: landscape) and (width <= 630px) {
+    h1 { position: absolute; clip-path: inset(50%) }
+  }
 }
 
 @media (pointer: coarse) {
   .modes kbd { display: none }
 }
 
-/* A short window keeps the button in view by leaving out the rooms until the run is over. */
-@media (orientation: landscape) and (max-height: 690px) {
-  aside:has(.prompt) .rooms { display: none }
-  .deep .guide { font-size: 0.8rem; line-height: 1.3 }
-}
-
-/* A deep clean has more to say, so its guide's words take turns with the rooms. */
-@media (orientation: landscape) and (690px < height <= 830px) {
-  .deep.ready .rooms, .deep:not(.ready) .guide p { display: none }
-}
-
-@media (orientation: landscape) and (max-height: 580px) {
-  .deep .guide ul { display: none }
-}
-
-@media (orientation: landscape) and (max-height: 520px) {
-  .game { padding-block: 0.25rem 0.5rem; row-gap: 0.25rem }
-  .guide ul, .rooms { display: none }
-  .blindfold { height: 3rem }
-  aside { gap: 0.4rem }
-  .deep .gauges { padding-block: 0.25rem }
-  .deep .guide p:not(.deep-rules) { display: none }
-  .deep-rules { margin: 0 }
-}
-
-/* On the shortest screens the board shrinks, and the guide goes under the red button. */
-@media (orientation: landscape) and (max-height: 350px) {
-  .game { grid-template-columns: minmax(0, min(24rem, (100dvh - 3.75rem) * 1.5)) 19rem }
-  .gauges { padding-block: 0.25rem }
-  .total strong { font-size: 1.75rem }
-  .prompt { gap: 0.15rem }
-  .guide { order: 1 }
-}
-
-/* On a tall screen the board stands on end, between the gauges and the button. */
-@media (orientation: portrait) {
-  .game {
-    grid-template-columns: minmax(0, max(23rem, (100svh - 18rem) / 1.5));
-    gap: 0.375rem;
-    align-content: start;
-    padding: 0.5rem 0.75rem 1.5rem;
-  }
-
-  .game > header { justify-content: space-around; row-gap: 0.125rem }
-  .toolbar { margin-left: 0 }
-  .stage { grid-row: 3; justify-self: center; width: min(100%, max(15rem, (100svh - 18rem) / 1.5)) }
-  .stage canvas { aspect-ratio: 2 / 3 }
-  aside { display: contents }
-  .gauges { grid-row: 2; display: grid; grid-template-columns: 1fr 1.3fr; gap: 0 0.75rem; padding-block: 0.4rem }
-  .total { display: flex; align-items: center }
-  .total strong { min-width: 3rem; font-size: 1.25rem }
-  .total p span { display: none }
-  .goals { flex: 1; height: auto; margin: 0 }
-  .goals small { top: -0.15rem; font-size: 0 }
-  .goals svg { width: 0.85rem; height: 0.85rem }
-  .bin { grid-column: 1 / -1; margin: 0; line-height: 1.2 }
-  .prompt, .verdict { grid-row: 4 }
-  .deep .blindfold { height: 3rem }
-  .deep .rooms { order: 1 }
-}
-
-/* A short phone has no height to spare, so its gauges go beside the board. */
-@media (orientation: portrait) and (max-height: 639px) {
-  .game {
-    grid-template-columns: minmax(0, min(15rem, (100svh - 11.5rem) / 1.5)) minmax(5.5rem, 1fr);
-    gap: 0.25rem 0.5rem;
-    padding-top: 0.25rem;
-  }
-
-  .game > *, aside > * { grid-column: 1 / -1 }
-  .stage { grid-area: 2 / 1 }
-  .gauges { grid-area: 2 / 2; grid-template-columns: minmax(0, 1fr); align-content: space-evenly; padding-inline: 0.5rem }
-  .total { display: block }
-  .total strong { font-size: 1.75rem }
-  .goals { margin-top: 0.25rem }
-  .battery { flex-wrap: wrap; gap: 0.2rem }
-  .battery .bar { flex-basis: 100% }
-  .battery b, .bin p:last-child b { text-align: left }
-  .bin { flex-direction: column; gap: 1rem }
-  .bin b, .bin p:last-child b { display: block; font-size: 1.15rem }
-  .prompt, .verdict { grid-row: 3 }
-  .prompt { gap: 0.15rem }
-  .blindfold { height: 3rem }
-}
-
 /* Under the board, or in a short window, the verdict is small enough to be seen with the board. */
-@media (orientation: portrait), (max-height: 690px) {
+@media (orientation: portrait), (height <= 690px) {
   .verdict {
     display: flex;
     flex-wrap: wrap;
@@ -520,18 +449,134 @@ aside {
   .verdict :is(p, .row) { width: 100% }
 }
 
-/* That isn't enough on a short phone, or where buttons for fingers make the header tall. There the
-   header goes to the very foot of the page, clear of a finger that's still tapping. */
-@media (orientation: portrait) and (max-height: 639px),
-  (orientation: portrait) and (max-width: 480px) and (pointer: coarse) {
-  .game:has(.verdict) { gap: 0.25rem; padding-top: 0.25rem }
-  .game:has(.verdict) .gauges { grid-row: 1 }
-  .game:has(.verdict) .stage { grid-row: 2 }
-  .verdict { grid-row: 3 }
-  .game:has(.verdict) > header { order: 2 }
+/* A wide screen keeps the red button in view by leaving things out of the panel. */
+@media (orientation: landscape) {
+  /* On a laptop, a deep clean has more to say than fits, so its words take turns with the rooms. */
+  @media (690px < height <= 830px) {
+    .deep.ready .rooms, .deep:not(.ready) .guide p { display: none }
+  }
+
+  /* A short window leaves out the rooms until the run is over. */
+  @media (520px < height <= 690px) {
+    aside:has(.prompt) .rooms { display: none }
+    .deep .guide { font-size: 0.8rem; line-height: 1.3 }
+
+    @media (height <= 580px) {
+      .deep .guide ul { display: none }
+    }
+  }
+
+  /* A phone on its side has no rooms, and just one paragraph of the guide. */
+  @media (height <= 520px) {
+    .game { padding-block: 0.25rem 0.5rem; row-gap: 0.25rem }
+    aside { gap: 0.4rem }
+    .rooms, .guide ul, .deep .guide p:not(.deep-rules) { display: none }
+    .deep .gauges { padding-block: 0.25rem }
+    .deep .guide { font-size: 0.8rem; line-height: 1.3 }
+    .deep-rules { margin: 0 }
+    .blindfold { height: 3rem }
+
+    /* On the shortest, the board shrinks, and the guide goes under the red button. */
+    @media (height <= 350px) {
+      .game {
+        /* This is a header for fingers, its gap and the padding, with nothing spare. */
+        --rest-of-page: 3.75rem;
+        grid-template-columns: minmax(0, min(24rem, (100dvh - var(--rest-of-page)) * 1.5)) 19rem;
+      }
+
+      .game:not(.deep) .gauges { padding-block: 0.25rem }
+      .total strong { font-size: 1.75rem }
+      .prompt { gap: 0.15rem }
+      .guide { order: 1 }
+    }
+  }
 }
 
-@media (orientation: portrait) and (max-height: 639px) {
-  .game:has(.verdict) .stage { grid-row: 1 }
-  .verdict { grid-row: 2 }
+/* On an upright screen the board stands on end. The verdict takes the prompt's place, and the
+   rooms and the guide take the first rows that are free. */
+@media (orientation: portrait) {
+  .game { align-content: start; padding-inline: 0.75rem; padding-bottom: 1.5rem }
+  aside { display: contents }
+  .game > header { grid-area: header; justify-content: space-around; row-gap: 0.125rem }
+  .gauges { grid-area: gauges; display: grid; gap: 0 0.75rem; padding-block: 0.4rem }
+  .stage { grid-area: board }
+  .prompt, .verdict { grid-area: prompt }
+  .rooms, .guide { grid-column: 1 / -1 }
+  .deep .rooms { order: 1 }
+
+  .toolbar { margin-left: 0 }
+  .stage canvas { aspect-ratio: 2 / 3 }
+  .total strong { min-width: 3rem }
+  .total p span { display: none }
+  .goals { height: auto }
+  .goals small { top: -0.15rem; font-size: 0 }
+  .goals svg { width: 0.85rem; height: 0.85rem }
+  .bin { grid-column: 1 / -1; margin: 0; line-height: 1.2 }
+
+  /* A tall screen has its gauges in a strip above the board. */
+  @media (height > 639px) {
+    .game {
+      /* Two rows of header for fingers, the gauges, the prompt, their gaps and the padding come to
+         17rem, and 1rem is spare. */
+      --rest-of-page: 18rem;
+      --board-width: calc((100svh - var(--rest-of-page)) / 1.5);
+      grid-template-columns: minmax(0, max(23rem, var(--board-width)));
+      grid-template-areas: "header" "gauges" "board" "prompt";
+      gap: 0.375rem;
+      padding-top: 0.5rem;
+    }
+
+    .stage { justify-self: center; width: min(100%, max(15rem, var(--board-width))) }
+    .gauges { grid-template-columns: 1fr 1.3fr }
+    .total { display: flex; align-items: center }
+    .total strong { font-size: 1.25rem }
+    .goals { flex: 1; margin-top: 0 }
+    .deep .blindfold { height: 3rem }
+
+    /* On a phone, buttons for fingers make the header too tall to share the screen with the
+       verdict. So it goes below the rooms, clear of a finger that's still tapping. */
+    @media (width <= 480px) and (pointer: coarse) {
+      .game:has(.verdict) {
+        grid-template-areas: "gauges" "board" "prompt" "." "header";
+        gap: 0.25rem;
+        padding-top: 0.25rem;
+      }
+    }
+  }
+
+  /* A short phone has no height to spare, so its gauges go beside the board. */
+  @media (height <= 639px) {
+    .game {
+      /* Two rows of header for fingers, the prompt, their gaps and the top padding come to
+         nearly 11rem, and 0.5rem is spare. */
+      --rest-of-page: 11.5rem;
+      --board-width: calc((100svh - var(--rest-of-page)) / 1.5);
+      grid-template-columns: minmax(0, min(15rem, var(--board-width))) minmax(5.5rem, 1fr);
+      grid-template-areas: "header header" "board gauges" "prompt prompt";
+      gap: 0.25rem 0.5rem;
+      padding-top: 0.25rem;
+    }
+
+    .gauges {
+      grid-template-columns: minmax(0, 1fr);
+      align-content: space-evenly;
+      padding-inline: 0.5rem;
+    }
+
+    .total strong { font-size: 1.75rem }
+    .goals { margin-top: 0.25rem }
+    .battery { flex-wrap: wrap; gap: 0.2rem }
+    .battery .bar { flex-basis: 100% }
+    .battery b, .bin p:last-child b { text-align: left }
+    .bin { flex-direction: column; gap: 1rem }
+    .bin b, .bin p:last-child b { display: block; font-size: 1.15rem }
+    .prompt { gap: 0.15rem }
+    .blindfold { height: 3rem }
+
+    /* Here the header always goes below the rooms, to make room for the verdict. */
+    .game:has(.verdict) {
+      grid-template-areas: "board gauges" "prompt prompt" ". ." "header header";
+      column-gap: 0.25rem;
+    }
+  }
 }

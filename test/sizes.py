@@ -8,10 +8,15 @@ from chromium import open_tab
 with open("site/style.css") as styles:
     QUERIES = " ".join(re.findall(r"@media[^{]*", styles.read()))
 
+# Each is like "(width <= 350px)" or "(690px < height <= 830px)".
+CONDITIONS = re.findall(r"\([^()]*(?:width|height)[^()]*\)", QUERIES)
+assert CONDITIONS and all(re.search(r"\d+px", condition) for condition in CONDITIONS), CONDITIONS
+
 
 def lengths(side, least):
     """Both sides of each length at which the layout changes, and a spread of others."""
-    changes = [int(length) for length in re.findall(rf"{side}\W+(\d+)px", QUERIES)]
+    changes = [int(length) for condition in CONDITIONS if side in condition
+               for length in re.findall(r"(\d+)px", condition)]
     spread = [*range(least, 700, 17), *range(700, 1400, 97)]
     return sorted({*spread, *(length + more for length in changes for more in [0, 1] if length >= least)})
 
