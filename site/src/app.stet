@@ -1,10 +1,11 @@
 // Eyes Shut, Little Vacuum: a game that's played with one button.
 import ./board { Board }
 import ./controls { BlindfoldButton, HoldArea }
-import ./fingers
 import ./game
 import ./guide { Guide, Hint }
-import ./mouse
+import ./input/fingers
+import ./input/keys
+import ./input/mouse
 import ./picture/labels { CanvasTags, Tags }
 import ./report
 import ./rules/records { Records }
@@ -28,8 +29,8 @@ view Page() {
       fingers.listen()
       mouse.listen()
     }
-    on.keydown={if event.key == " " { controls.hold_key(event) } else { toolbar.press_key(event) }}
-    on.keyup={controls.release_key(event)}
+    on.keydown={keys.down(event)}
+    on.keyup={keys.up(event)}
   >
     <header>
       <h1>"Eyes Shut, " <em>"Little Vacuum"</em></h1>

@@ -3,6 +3,7 @@ import icons { Icon }
 import widgets/dialog
 import ./game
 import ./generator/apartment { Number, all_numbers }
+import ./input/keys
 import ./report { Stars }
 
 pub view Directory() {
@@ -19,11 +20,10 @@ pub view Directory() {
     <Icon name={icons.chevron_down}/>
   </button>
   if @is_open {
-    // A key may still be down, and its repeats would press the door that has the focus.
     <dialog.Dialog
       class="directory"
       aria-label="Apartments"
-      on.keydown={if event.key is " " | "Enter" and event.repeat { event.prevent_default() }}
+      on.keydown={keys.down_in_dialog(event)}
       on.close={@is_open = false}
     >
       <header>

@@ -1,37 +1,10 @@
-// The buttons above the board, and their keys. None of them steers the robot.
+// The buttons above the board. None of them steers the robot.
 import icons { Icon }
-import widgets/shortcuts { Command }
 import widgets/tooltips
 import ./directory { Directory }
 import ./game
-import ./rules/run { Mode }
+import ./input/keys { commands }
 import ./sound
-
-type Choice = pause | restart | mute | tap_mode | play(Mode)
-
-const commands: List<Command<Choice>> = [
-  Command { id: Choice.pause, label: "Pause", keys: "p" },
-  Command { id: Choice.restart, label: "Start over", keys: "r" },
-  Command { id: Choice.mute, label: "Mute", keys: "m" },
-  Command { id: Choice.tap_mode, label: "Tap mode", keys: "t" },
-  Command { id: Choice.play(:quick), label: Mode.quick.label, keys: "q" },
-  Command { id: Choice.play(:deep), label: Mode.deep.label, keys: "d" },
-]
-
-var listener = shortcuts.Listener()
-
-pub fn press_key(event: KeyEvent) {
-  // Enter may still be down from play or the list, and would click whatever now has the focus.
-  if event.repeat and event.key == "Enter" { event.prevent_default() }
-  if event.repeat { return }
-  match @listener.press(event, commands) else return {
-    :pause => game.toggle_pause()
-    :restart => game.restart()
-    :mute => sound.toggle()
-    :tap_mode => game.toggle_tap_mode()
-    :play(mode) => game.switch_to(mode)
-  }
-}
 
 pub view Modes() {
   <div class="modes segmented" role="group" aria-label="Way to play">

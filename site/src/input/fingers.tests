@@ -1,7 +1,7 @@
 // Using the page's buttons while another finger is down.
 import test_tabs { css, role, wait }
-import ./hands { board, let_go, put_down, red_button, use }
-import ./helpers { is_on, open_game, squares_swept_on_turning }
+import ../hands { board, let_go, put_down, red_button, use }
+import ../helpers { is_on, open_game, squares_swept_on_turning }
 
 with test_tabs
 

@@ -1,11 +1,21 @@
 // What a browser leaves out when several fingers are down, made good for the whole page.
 import browser
-import ./rules/taps { Taps }
+import ../rules/taps { Taps }
 
 var taps = Taps()
 
 // Once a finger has scrolled the page, Chromium sends no pointer events for any, until all lift.
-pub var lack_pointer_events = false
+var lack_pointer_events = false
+
+// The fingers that land in this event, if no pointer event has told of them.
+pub fn without_pointers(landing: TouchEvent) -> List<Int> {
+  var fingers = List<Int>()
+  if @lack_pointer_events {
+    for touch in landing.changed_touches { fingers.push(touch.identifier) }
+  }
+
+  fingers
+}
 
 pub fn listen() {
   document.on_pointerdown(event => {
