@@ -1,8 +1,8 @@
 // What a browser leaves out when several fingers are down, made good for the whole page.
 import browser
-import ../rules/taps { Taps }
+import ./touches { Touches }
 
-var taps = Taps()
+var touches = Touches()
 
 // Once a finger has scrolled the page, Chromium sends no pointer events for any, until all lift.
 var lack_pointer_events = false
@@ -24,7 +24,7 @@ pub fn listen() {
 
   document.on_pointercancel(_ => {
     @lack_pointer_events = true
-    @taps.cancel()
+    @touches.cancel()
   })
 
   document.on_touchstart(event => land(event))
@@ -33,13 +33,13 @@ pub fn listen() {
 
 fn land(event: TouchEvent) {
   for touch in event.changed_touches {
-    @taps.land(touch.identifier, touch.client_x, touch.client_y, event.touches.size)
+    @touches.land(touch.identifier, touch.client_x, touch.client_y, event.touches.size)
   }
 }
 
 fn lift(event: TouchEvent) {
   for touch in event.changed_touches {
-    if not @taps.lift(touch.identifier, touch.client_x, touch.client_y) { continue }
+    if not @touches.lift(touch.identifier, touch.client_x, touch.client_y) { continue }
 
     // In case some browser would make a click after all.
     if event.cancelable { event.prevent_default() }

@@ -5,23 +5,23 @@ const slack_in_pixels = 15.0
 
 data Landing { finger: Int, x: F64, y: F64 }
 
-pub type Taps {
+pub type Touches {
   // The fingers that may yet turn out to be tapping, in the order that they landed.
   landings: List<Landing> = [],
   // Whether two fingers have been down together since the screen was last clear.
   is_shared: Bool = false,
 }
 
-pub fn Taps.new() -> Taps { Taps {} }
+pub fn Touches.new() -> Touches { Touches {} }
 
-pub fn Taps.land(edit self, finger: Int, x: F64, y: F64, fingers_down: Int) {
+pub fn Touches.land(edit self, finger: Int, x: F64, y: F64, fingers_down: Int) {
   @is_shared = fingers_down > 1
   @landings.retain(earlier => earlier.finger != finger)
   @landings.push(Landing { finger, x, y })
 }
 
 // Returns whether this was such a tap. A finger that another has come and gone beside is resting.
-pub fn Taps.lift(edit self, finger: Int, x: F64, y: F64) -> Bool {
+pub fn Touches.lift(edit self, finger: Int, x: F64, y: F64) -> Bool {
   place = @landings.find_where(landing => landing.finger == finger) else return false
   landing = @landings[place]
   has_slid = (x - landing.x).hypot(y - landing.y) > slack_in_pixels
@@ -30,4 +30,4 @@ pub fn Taps.lift(edit self, finger: Int, x: F64, y: F64) -> Bool {
 }
 
 // The browser has taken the fingers that are down, to scroll or zoom.
-pub fn Taps.cancel(edit self) { @landings.clear() }
+pub fn Touches.cancel(edit self) { @landings.clear() }
