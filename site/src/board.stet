@@ -49,7 +49,7 @@ fn draw(pen: Pen, scene: Scene, scenery: Scenery) {
   fallen = game.apartment.stairwells.first_where(stairwell => stairwell.has(square)).map(middle_of)
   match fallen {
     some(foot) => scene.draw_tumble(pen, game.run, foot)
-    none => scene.draw_robot(pen, game.run, game.is_covered, game.pace.leftover)
+    none => scene.draw_robot(pen, game.run, game.is_covered, game.part_of_tick)
   }
 
   var tags = List<Tag>()

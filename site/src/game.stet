@@ -1,29 +1,28 @@
 // The state of the game, and everything that the player can do to it.
-import router
-import storage
+import ./bests
+import ./clock { run_clock }
 import ./generator/apartment { Apartment, Number, all_numbers }
-import ./rules/button { Button, Gesture, Holder }
-import ./rules/pace { Pace }
-import ./rules/records { Records }
-import ./rules/run { Mode, Phase }
+import ./link
+import ./rules/button { Button, Holder }
+import ./rules/run { Ending, Mode, Phase }
 import ./rules/stars
+import ./scrolling
 import ./sound
+import ./tap_mode
 
-// Each way to play has a slot of its own, so a tab from before there were two can't drop any bests.
-live saved_quick = storage.slot("records", Records())
-live saved_deep = storage.slot("deep_records", Records())
-pub live records = if @mode == :deep { @saved_deep.value } else { @saved_quick.value }
+live tap_setting = tap_mode.setting(on.change: follow_tap_mode())
+pub live gesture = @tap_setting.gesture
 
-live tap_mode = storage.slot("tap_mode", false, on.outside_change: follow_tap_mode())
-pub live gesture = if @tap_mode.value { Gesture.tap } else { Gesture.hold }
-
-pub var mode = linked_mode()
+pub var mode = link.mode()
+pub live records = bests.of(@mode)
 pub var number = first_number()
 pub var apartment = Apartment(@number)
 pub var run = @apartment.start_run(@mode)
 pub var phase = Phase.ready
-pub var pace = Pace()
 var button = Button(@gesture)
+
+live clock = run_clock(@phase == :rolling, on.frame: play(value))
+pub live part_of_tick = @clock.pace.leftover
 
 // Every page test checks these after each event.
 tested claim (@phase == :over) == (@run.ending() is not none)
@@ -45,15 +44,9 @@ pub live stars_earned = stars.so_far(@run)
 
 // A link names its apartment. Otherwise the player goes on from the first that has no star.
 fn first_number() -> Number {
-  linked_number()
+  link.number()
     else all_numbers().first_where(number => @records.stars_in(number, @mode) == 0)
     else 1
-}
-
-fn linked_number() -> Number? { Number.of(try router.query("apartment")?.to_int()) }
-
-fn linked_mode() -> Mode {
-  if router.query("mode") == "deep" { :deep } else { :quick }
 }
 
 // A paused run goes on waiting if its own apartment is picked.
@@ -65,9 +58,7 @@ fn visit(number: Number) {
   @number = number
   @apartment = Apartment(number)
   restart()
-  router.replace(
-    if @mode == :deep { "?apartment={number}&mode=deep" } else { "?apartment={number}" }
-  )
+  link.show(number, @mode)
 }
 
 pub fn switch_to(mode: Mode) {
@@ -101,10 +92,7 @@ fn break_dash_if_open() {
   if not @button.shuts_eyes() { @run.break_dash() }
 }
 
-pub fn toggle_tap_mode() {
-  @tap_mode.set(not @tap_mode.value)
-  follow_tap_mode()
-}
+pub fn toggle_tap_mode() { @tap_setting.toggle() }
 
 fn follow_tap_mode() {
   if @button.gesture == @gesture { return }
@@ -134,11 +122,9 @@ fn pause() {
 pub fn restart() {
   @run = @apartment.start_run(@mode)
   @phase = :ready
-  @pace = Pace()
   @button = Button(@gesture)
-
-  // On a small screen, the player may have scrolled down.
-  Window.scroll("html", 0, 0)
+  @clock.reset()
+  scrolling.show_new_run()
 }
 
 task pause_when_away {
@@ -148,41 +134,24 @@ task pause_when_away {
   }
 }
 
-task roll {
-  run while @phase == :rolling
-
-  var last_frame = await Window.next_frame()
-  while @run.ending() is none {
-    now = await Window.next_frame()
-    play(@pace.advance(now - last_frame))
-    last_frame = now
-  }
-
-  finish()
-}
-
 fn play(ticks: Int) {
-  (stars_before, docking_before) = (@stars_earned, @run.last_docking)
+  before = progress()
   for _ in 0..ticks {
     moves = @run.tick(@is_covered) else break
-    if moves.has(:bumped) { sound.bump() }
-    if moves.has(:shied) { sound.squeak() }
+    sound.for_moves(moves)
   }
 
-  if @run.last_docking != docking_before { sound.recharge() }
-  if @stars_earned > stars_before { sound.chime() }
+  sound.for_progress(before, progress())
+  if @run.ending() is some(ending) { finish(ending) }
 }
 
-fn finish() {
-  @phase = :over
+fn progress() -> sound.Progress {
+  sound.Progress { stars: @stars_earned, docking: @run.last_docking }
+}
 
-  // The gauges are at the top of the board.
-  Window.scroll_into_view("gauges")
-  if @run.ending() == :fell { sound.tumble() } else { sound.wind_down() }
-  percent = stars.score(@run) else return
-  played = @number
-  match @run.mode {
-    :quick => @saved_quick.change(it => it.note(played, percent))
-    :deep => @saved_deep.change(it => it.note(played, percent))
-  }
+fn finish(ending: Ending) {
+  @phase = :over
+  scrolling.show_ending()
+  sound.for_ending(ending)
+  if stars.score(@run) is some(percent) { bests.note(@run.mode, @number, percent) }
 }

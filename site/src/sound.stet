@@ -1,6 +1,8 @@
-// The robot's beeps and bumps.
+// The robot's beeps and bumps, and what each is for.
 import browser
 import storage
+import ./rules/robot { Move }
+import ./rules/run { Docking, Ending }
 
 live muted = storage.slot("muted", false)
 pub live is_muted = @muted.value
@@ -24,23 +26,39 @@ pub action wake() {
   await context.resume() catch _ {}
 }
 
-pub fn bump() { play(150.0, 70.0, 0.09) }
-pub fn squeak() { play(700.0, 1250.0, 0.11) }
+pub fn for_moves(moves: [Move]) {
+  if moves.has(:bumped) { bump() }
+  if moves.has(:shied) { squeak() }
+}
 
-pub fn chime() {
+pub data Progress { stars: Int, docking: Docking? }
+
+pub fn for_progress(before: Progress, after: Progress) {
+  if after.docking != before.docking { recharge() }
+  if after.stars > before.stars { chime() }
+}
+
+pub fn for_ending(ending: Ending) {
+  if ending == :fell { tumble() } else { wind_down() }
+}
+
+fn bump() { play(150.0, 70.0, 0.09) }
+fn squeak() { play(700.0, 1250.0, 0.11) }
+
+fn chime() {
   for i, pitch in [659.0, 784.0, 1047.0] { play(pitch, pitch, 0.35, delay: 0.09 * F64(i)) }
 }
 
 // Two swoops upward, as the bin is sucked out.
-pub fn recharge() {
+fn recharge() {
   play(220.0, 660.0, 0.25)
   play(440.0, 1320.0, 0.4, delay: 0.15)
 }
 
-pub fn wind_down() { play(520.0, 90.0, 1.3) }
+fn wind_down() { play(520.0, 90.0, 1.3) }
 
 // There's a wail, and then a thud for each step.
-pub fn tumble() {
+fn tumble() {
   play(1100.0, 250.0, 0.9)
   for step in 1..=6 {
     play(230.0 - 20.0 * F64(step), 50.0, 0.14, delay: 0.17 * F64(step))
