@@ -29,6 +29,7 @@ tested claim (@phase == :over) == (@run.ending() is not none)
 tested claim @run.trail[0].square() == @apartment.dock
 tested claim @run.mode == @mode
 tested claim @button.gesture == @gesture
+tested claim @button.shuts_eyes() or @run.shut_ticks == 0
 
 // Eyes that a tap has shut are shown shut in a pause too, since no hand is there as a reminder.
 pub live is_covered = match @phase {
@@ -74,35 +75,36 @@ pub fn visit_next() { visit(Number.of(@number + 1) else 1) }
 pub fn press(holder: Holder) {
   if @phase == :over { return }
   sound.wake()
-  @button.press(holder, @run, @phase)
+  change_button(it => it.press(holder, @run, @phase))
   @phase = :rolling
-  break_dash_if_open()
 }
 
 // Returns whether this was holding the button.
 pub fn release(holder: Holder) -> Bool {
-  was_holding = @button.release(holder)
+  was_holding = change_button(it => it.release(holder))
   if was_holding { sound.wake() }
-  break_dash_if_open()
   was_holding
 }
 
-// The next press may come before any tick has seen that the eyes were open.
-fn break_dash_if_open() {
+// Every change to a run's button comes through here. One that opens the eyes ends a dash at once,
+// since the next press may come before any tick has seen that they were open.
+fn change_button<R>(change: fn(edit Button) -> R) -> R {
+  var changed = @button
+  answer = change(edit changed)
+  @button = changed
   if not @button.shuts_eyes() { @run.break_dash() }
+  answer
 }
 
 pub fn toggle_tap_mode() { @tap_setting.toggle() }
 
 fn follow_tap_mode() {
-  if @button.gesture == @gesture { return }
-  @button.switch_to(@gesture)
-  break_dash_if_open()
+  if @button.gesture != @gesture { change_button(it => it.switch_to(@gesture)) }
 }
 
 // A key that's let go somewhere else may never be reported, which would leave the robot blind.
 pub fn step_away() {
-  @button.release_all()
+  change_button(it => it.release_all())
   if @phase == :rolling { pause() }
 }
 
