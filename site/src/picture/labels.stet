@@ -8,9 +8,9 @@ import ../rules/cleaning { Cleaning }
 import ../rules/floor { Area, columns, rows }
 import ../rules/robot { Point }
 import ../rules/run { Run, in_seconds }
+import ./colors { dock_green, red }
 import ./pills { Pill, Sheet, Tag }
 import ./shapes { Pen, box, in_squares, middle_of, placed }
-import ./vacuum { cloth, dock_green }
 
 // A canvas keeps only pixels, so tags go through a port, where a test can read them.
 pub port Tags {
@@ -49,7 +49,7 @@ pub fn room_shares(rooms: [Room], cleaning: Cleaning) -> List<Tag> {
 // The stairs are pointed out before the run. During it, the player has to remember them.
 pub fn warnings(apartment: Apartment) -> List<Tag> {
   apartment.stairwells.map(stairwell => {
-    Tag { words: "Stairs!", brief: "!", at: middle_of(stairwell), color: cloth, lift: 2.2 }
+    Tag { words: "Stairs!", brief: "!", at: middle_of(stairwell), color: red, lift: 2.2 }
   })
 }
 

@@ -146,8 +146,8 @@ test "on a phone that's on its side, a warning isn't cut off at the top of the b
   wait(100ms)
   highest = Apartment(2).stairwells.min_by(area => area.top) else panic("it has no stairs")
   (x, _) = middle_of(highest)
-  red = TestColor { r: 229, g: 72, b: 61, a: 255 }
-  expect color_at(tab, x, 0.1) != red and color_at(tab, x, 0.7) == red
+  warning = TestColor { r: 229, g: 72, b: 61, a: 255 }
+  expect color_at(tab, x, 0.1) != warning and color_at(tab, x, 0.7) == warning
 }
 
 test "on a phone that's on its side, one room's share doesn't cover the next one's" {

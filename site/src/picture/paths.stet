@@ -3,8 +3,8 @@ import browser
 import ../rules/forecast { Forecast }
 import ../rules/robot { Point }
 import ../rules/run { Run }
+import ./colors { ink, red }
 import ./shapes { Pen, disc, in_squares, line }
-import ./vacuum { cloth, ink }
 
 const steps_between_dots = 10
 
@@ -14,7 +14,7 @@ pub fn draw_forecast(pen: Pen, run: Run, is_covered: Bool) {
     (forecast.range(run, is_covered, false), forecast.range(run, is_covered, true))
   to_edge = forecast.ahead.size
   draw_dots(pen, ink, forecast.ahead + forecast.if_open, run.steps, open_range)
-  draw_dots(pen, cloth, forecast.if_covered, run.steps + to_edge, covered_range - to_edge)
+  draw_dots(pen, red, forecast.if_covered, run.steps + to_edge, covered_range - to_edge)
 }
 
 // Counting from the run's first step keeps the dots still on the floor while the robot rolls over

@@ -1,8 +1,8 @@
 // Where each tag goes. Lengths here are in a tag's own pixels, in which its letters are 16 high,
 // and they run from the top left corner of the board as it's seen.
 import ../rules/floor { Area, columns, rows }
+import ./colors { ink }
 import ./shapes { middle_of }
-import ./vacuum { ink }
 
 // Some words to write `lift` squares above the point that they're about. `brief` takes their place
 // where there's no space for them. If it has a `room`, in squares, its middle has to stay there.

@@ -4,12 +4,13 @@ import math { tau }
 import ../rules/floor { Square, columns, rows }
 import ../rules/robot { Heading }
 import ../rules/run { Run, ticks_per_second }
+import ./colors { dock_green }
 import ./dust
 import ./paths
 import ./scenery { Scenery }
 import ./shapes { Pen, box, in_squares, placed }
 import ./sparkles { Sparkles }
-import ./vacuum { Face, dock_green }
+import ./vacuum { Face }
 
 // What the picture carries from one frame to the next, so that it moves smoothly.
 pub type Scene { angle: F64, seconds_since_end: F64 = 0.0, sparkles: Sparkles = Sparkles() }

@@ -1,13 +1,10 @@
 // The robot, whose face shows how it's getting on.
 import browser
 import math { tau }
+import ./colors { ink, red }
 import ./shapes { Pen, box, disc, line, oval, placed }
 
 pub type Face = watchful | blindfolded | terrified | asleep
-
-pub const ink = "#322b4d"
-pub const cloth = "#e5483d"
-pub const dock_green = "#12805a"
 
 // Draws the robot at the origin, facing right. Its brushes turn, and it shivers, by `seconds`.
 pub fn draw(pen: Pen, face: Face, seconds: F64) {
@@ -69,9 +66,9 @@ fn draw_eye(pen: Pen, face: Face, y: F64) {
 fn draw_blindfold(pen: Pen, seconds: F64) {
   flutter = 0.3 * (seconds * 22.0).sin()
   for angle in [2.1 + flutter, 2.8 - flutter] {
-    placed(pen, (0.2, 1.05), angle, () => oval(pen, cloth, 0.45, 0.0, 0.5, 0.16))
+    placed(pen, (0.2, 1.05), angle, () => oval(pen, red, 0.45, 0.0, 0.5, 0.16))
   }
 
-  box(pen, cloth, -0.12, -1.08, 0.78, 2.16, radius: 0.25)
+  box(pen, red, -0.12, -1.08, 0.78, 2.16, radius: 0.25)
   for y in [-0.7, -0.23, 0.23, 0.7] { disc(pen, "white", 0.27, y, 0.08) }
 }
