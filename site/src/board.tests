@@ -95,7 +95,7 @@ test "dark dots show the way with its eyes open, and red ones the way with them 
   run = left_alone(1, 200)
   forecast = Forecast(run.floor, run.robot)
 
-  // There's a dot at every tenth tick.
+  // There's a dot at every tenth step.
   dot = 40 - forecast.ahead.size % 10
   expect color_under(tab, forecast.ahead[50]) == ink
   expect color_under(tab, forecast.if_open[dot]) == ink

@@ -3,7 +3,7 @@ import ./floor { Floor, Square }
 
 pub const units_per_square = 1000
 
-// How far the robot rolls across and down in one tick. Each turn moves it on to the next of these,
+// How far the robot rolls across and down in one step. Each turn moves it on to the next of these,
 // which are all the same speed, so a bounce is never quite a mirror's and it doesn't wear a groove.
 const slants: List<(Int, Int)> = [
   (46, 46), (52, 39), (56, 33), (60, 25), (58, 29), (54, 36), (49, 43),
@@ -22,7 +22,7 @@ pub fn Point.square(self) -> Square {
 pub type Slant = Int where 0 <= it < slants.size
 pub data Heading { is_rightward: Bool, is_downward: Bool, slant: Slant = 0 }
 
-// How far one tick moves the robot.
+// How far one step moves the robot.
 pub fn Heading.stride(self) -> (Int, Int) {
   claim if @is_rightward { result.0 > 0 } else { result.0 < 0 }
   claim if @is_downward { result.1 > 0 } else { result.1 < 0 }
@@ -36,7 +36,7 @@ pub fn Heading.stride(self) -> (Int, Int) {
   (if @is_rightward { across } else { -across }, if @is_downward { down } else { -down })
 }
 
-// What the robot did in a tick. It bumps off what's solid, shies away from a dark edge, and freezes
+// What the robot did in a step. It bumps off what's solid, shies away from a dark edge, and freezes
 // if it finds that it's on the dark already.
 pub type Move = rolled | bumped | shied | froze
 
@@ -50,7 +50,7 @@ pub fn Robot.new(square: Square, heading: Heading) -> Robot {
   Robot { at, heading }
 }
 
-// Moves the robot by one tick.
+// Moves the robot by one step. A tick has one of these, or two in a dash.
 pub fn Robot.step(edit self, floor: Floor, is_covered: Bool) -> Move {
   // It turns only at something solid or dark, and at the dark only while it can see.
   claim (@heading != old @heading) == (result is :bumped | :shied)

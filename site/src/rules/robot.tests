@@ -9,7 +9,7 @@ fn hall_with(area: Area, ground: Ground) -> Floor {
   floor
 }
 
-// This robot is one tick from the left edge of column 10.
+// This robot is one step from the left edge of column 10.
 fn at_the_edge() -> Robot {
   Robot { at: Point { x: 9990, y: 5500 }, heading: down_right }
 }

@@ -1,4 +1,7 @@
 // One outing of the robot, from its dock until its battery dies, it falls, or no dust is left.
+//
+// The claims that state the rules spell out 7500, 5, 150 and 300 on purpose. If they used the
+// constants below, as the code does, a slip in a constant would change both and still be proved.
 import ./cleaning { Cleaning, Share }
 import ./floor { Floor, Square }
 import ./reach
