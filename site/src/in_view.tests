@@ -158,6 +158,7 @@ test "on any screen, a fall's verdict is all in view, and the page doesn't scrol
   expect tab.is_visible("Those were the stairs") and not is_scrolled(tab)
   expect_end_in_view(tab, :quick, screen)
   tab.click("Try again")
+  expect_play_in_view(tab, :quick, screen)
   tab.press("d")
   for (words, time_open, time_held) in [
     ("It never docked", 0s, 4.5s),
@@ -193,6 +194,7 @@ test "on six of the screens, a flat battery's verdict is all in view, with no sc
   expect tab.is_visible("{tab.texts(css(".total strong"))[0]} swept.") and not is_scrolled(tab)
   expect_end_in_view(tab, mode, screen)
   tab.click("Try again")
+  expect_play_in_view(tab, mode, screen)
 }
 
 test "on a short phone, a long deep clean's figures and verdict are all in view" {
