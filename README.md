@@ -10,7 +10,7 @@ Run this in the project's folder:
 
     stet run --watch
 
-Then open <http://127.0.0.1:8080/?apartment=20>, and hold Space down. The robot crosses a rug, and falls down the stairs after 3.5 seconds with 8% swept. Let go and press R to start over. This time, hold Space for about three seconds. The robot is over the rug by then, so it sees the stairs and turns away.
+Then open <http://127.0.0.1:8080/?apartment=20>, and hold Space down. The robot crosses two rugs, and falls down the stairs after 3.5 seconds with 8% swept. Let go and press R to start over. This time, hold Space for about three seconds. The robot is past the rugs by then, so it sees the stairs and turns away.
 
 ## How to play
 
